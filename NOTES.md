@@ -1,0 +1,31 @@
+# Notes
+
+## Open questions for the owner
+SPEC.md leaves these open. Each has the answer that the program gives today.
+
+- **What is a backup arrangement?** Hours in which a radiologist is on call, with the time that a
+  call-out takes. A backup needs the same specialty and approval as anyone else, and counts as a
+  second reader.
+- **Does a reader's workload count?** No. The plan has no scan volumes, so each scan is judged as if
+  it were the only one waiting. A busy hour can still be late where the map says covered.
+- **May a reading cross from one shift into the same person's next?** No, even if the two touch or
+  overlap. It may cross from an approval into its renewal, if no day lies between them.
+- **Do specialties expire, or differ by site?** No. Only approvals have dates and sites.
+- **Do reading times differ by reader?** No. They differ by kind of scan and by urgency.
+
+## Rules that must always hold
+1. Nobody is counted on for a scan unless they have its specialty, and are approved at its site for
+   the whole reading.
+2. No reading starts before its scan arrives, or runs past the end of a shift.
+3. The person named for an arrival is the first who could finish it. If anyone could, someone is
+   named.
+4. An arrival is uncovered if nobody could meet its target, fragile if just one person could, and
+   covered if two different people could.
+5. Covered, fragile and uncovered spans divide the period exactly, without overlap.
+6. Shifts follow the reader's own clock, and approvals the site's, also when the clocks change.
+
+## Other rules
+- Time is counted in whole seconds.
+- A reading may end exactly at the end of a shift or an approval, or exactly on its target.
+- If several people would finish together, one on shift is named before a backup, and then the one
+  who is listed first.
