@@ -1,0 +1,46 @@
+// Times and spans of time, in whole seconds.
+
+// Seconds since the start of 1970 in UTC. The range holds every date that can be written.
+pub type Instant = Int where -(1 << 38) <= it <= 1 << 38
+pub type Seconds = Int where 0 <= it <= 1 << 38
+
+// A span includes `from`, and stops just before `until`.
+pub data Span { from: Instant, until: Instant } where from < until
+
+pub fn Span.has(self, time: Instant) -> Bool { @from <= time < @until }
+
+pub fn Span.seconds(self) -> Int { @until - @from }
+
+pub spec fn is_in_any(spans: [Span], time: Int) -> Bool {
+  any span in spans { span.from <= time < span.until }
+}
+
+// Joins the spans that touch or overlap, and returns them all in order.
+pub fn union(spans: [Span]) -> List<Span> {
+  claim every time: Int { is_in_any(result, time) == is_in_any(spans, time) }
+  claim every span in result { not is_in_any(result, span.until) }
+
+  ordered = spans.sorted_by(span => span.from)
+  var joined = List<Span>()
+  for at, span in ordered {
+    invariant every time: Int { is_in_any(joined, time) == is_in_any(ordered[..at], time) }
+    invariant every i in 0..joined.size {
+      every j in 0..i { joined[j].until < joined[i].from }
+    }
+
+    invariant joined.is_empty() or at > 0 and joined[joined.size - 1].from <= ordered[at - 1].from
+
+    spec before = joined
+    if joined.last() is some(last) and span.from <= last.until {
+      joined[joined.size - 1] = Span { from: last.from, until: max(last.until, span.until) }
+    } else {
+      joined.push(span)
+    }
+
+    prove every time: Int {
+      is_in_any(joined, time) == (is_in_any(before, time) or span.from <= time < span.until)
+    }
+  }
+
+  joined
+}
