@@ -1,0 +1,179 @@
+// The radiologists, and the windows in which each may read a given scan.
+import ./spans { Instant, Span }
+import ./verdicts { Role, Timing, Window }
+
+// One kind of scan, at one site and one urgency.
+pub data Scan { site: Text, kind: Text, urgency: Text, specialty: Text, timing: Timing }
+
+pub data Approval { site: Text, valid: Span }
+
+// Shifts that are worked on the same terms. A list that's none puts no limit on the duty.
+pub data Duty {
+  role: Role = :shift,
+  shifts: List<Span>,
+  sites: List<Text>? = none,
+  urgencies: List<Text>? = none,
+}
+
+pub data Reader {
+  name: Text,
+  specialties: List<Text>,
+  approvals: List<Approval>,
+  duties: List<Duty>,
+}
+
+pub spec fn Reader.is_approved(self, site: Str, time: Int) -> Bool {
+  any approval in @approvals {
+    approval.site == site and approval.valid.from <= time < approval.valid.until
+  }
+}
+
+pub spec fn Duty.includes(self, scan: Scan) -> Bool {
+  (if @sites is some(sites) { sites.has(scan.site) } else { true })
+    and (if @urgencies is some(urgencies) { urgencies.has(scan.urgency) } else { true })
+}
+
+// A backup is called once the scan has arrived and their hours on call have begun.
+pub spec fn fits_shift(shift: Span, role: Role, scan: Scan, arrival: Int, start: Int) -> Bool {
+  wait = if role is :backup(call_out) { call_out } else { 0 }
+  start >= max(arrival, shift.from) + wait and start + scan.timing.reading <= shift.until
+}
+
+// The rule for a reading: may this reader begin at `start`, on a scan that came at `arrival`?
+pub spec fn Reader.may_read(self, scan: Scan, arrival: Int, start: Int) -> Bool {
+  opaque
+  @specialties.has(scan.specialty)
+    and (every time in start..start + scan.timing.reading { @is_approved(scan.site, time) })
+    and any duty in @duties {
+      duty.includes(scan)
+        and any shift in duty.shifts { fits_shift(shift, duty.role, scan, arrival, start) }
+    }
+}
+
+// Every reading that the window offers is one that the rule allows.
+pub spec fn Reader.allows(self, window: Window, scan: Scan) -> Bool {
+  every arrival: Instant {
+    if window.can_finish(scan.timing, arrival) { @may_read(scan, arrival, window.start(arrival)) }
+  }
+}
+
+// One of the reader's windows offers a reading that begins at `start` or sooner.
+pub spec fn offers(
+  windows: [Window],
+  reader: Int,
+  scan: Scan,
+  arrival: Instant,
+  start: Int,
+) -> Bool {
+  any window in windows {
+    window.reader == reader
+      and window.can_finish(scan.timing, arrival)
+      and window.start(arrival) <= start
+  }
+}
+
+// Lists everyone's windows for a scan. A window names its reader by position in `readers`.
+pub fn windows_for(readers: [Reader], scan: Scan) -> List<Window> {
+  claim every window in result {
+    window.reader < readers.size and readers[window.reader].allows(window, scan)
+  }
+
+  claim every id in 0..readers.size {
+    every arrival: Instant {
+      every start: Int {
+        if readers[id].may_read(scan, arrival, start) { offers(result, id, scan, arrival, start) }
+      }
+    }
+  }
+
+  var windows = List<Window>()
+  for at, reader in readers {
+    invariant every window in windows {
+      window.reader < readers.size and readers[window.reader].allows(window, scan)
+    }
+
+    invariant every id in 0..at {
+      every arrival: Instant {
+        every start: Int {
+          if readers[id].may_read(scan, arrival, start) {
+            offers(windows, id, scan, arrival, start)
+          }
+        }
+      }
+    }
+
+    windows.append(reader.windows(at, scan))
+  }
+
+  windows
+}
+
+fn Reader.windows(self, id: Size, scan: Scan) -> List<Window> {
+  claim every window in result { window.reader == id and @allows(window, scan) }
+  claim every arrival: Instant {
+    every start: Int {
+      if @may_read(scan, arrival, start) { offers(result, id, scan, arrival, start) }
+    }
+  }
+
+  if not @specialties.has(scan.specialty) { return [] }
+  approved = @approved_spans(scan.site)
+  duties = @duties.filter(duty => duty.takes(scan))
+  windows = duties.flat_map(duty => duty.windows(id, approved))
+  prove every arrival: Instant {
+    every start: Int {
+      if @may_read(scan, arrival, start) { offers(windows, id, scan, arrival, start) }
+    }
+  } by {
+    if approved.first_where(span => span.from <= start < span.until) is some(valid)
+        and duties.first_where(
+          duty => duty.shifts.any(shift => fits_shift(shift, duty.role, scan, arrival, start))
+        ) is some(worked)
+        and worked.shifts.first_where(shift => fits_shift(shift, worked.role, scan, arrival, start))
+          is some(hours) {
+      prove not @is_approved(scan.site, valid.until)
+      prove start + scan.timing.reading <= valid.until
+      prove window_in(id, worked.role, hours, valid) is some(window)
+        and worked.windows(id, approved).has(window)
+        and windows.has(window)
+    }
+  }
+
+  windows
+}
+
+fn Duty.windows(self, reader: Size, approved: [Span]) -> List<Window> {
+  claim every window in result {
+    any shift in @shifts {
+      any valid in approved { window_in(reader, @role, shift, valid) == window }
+    }
+  }
+
+  claim every shift in @shifts {
+    every valid in approved {
+      if window_in(reader, @role, shift, valid) is some(window) { result.has(window) }
+    }
+  }
+
+  approved.flat_map(valid => @shifts.filter_map(shift => window_in(reader, @role, shift, valid)))
+}
+
+fn Duty.takes(self, scan: Scan) -> Bool {
+  claim result == @includes(scan)
+
+  (@sites?.has(scan.site) else true) and (@urgencies?.has(scan.urgency) else true)
+}
+
+// An approval and its renewal are joined, so that a reading can cross from one to the other.
+fn Reader.approved_spans(self, site: Str) -> List<Span> {
+  claim every time: Int { spans.is_in_any(result, time) == @is_approved(site, time) }
+  claim every span in result { not @is_approved(site, span.until) }
+
+  spans.union(@approvals.filter(approval => approval.site == site).map(approval => approval.valid))
+}
+
+fn window_in(reader: Size, role: Role, shift: Span, approved: Span) -> Window? {
+  from = max(shift.from + role.delay(), approved.from)
+  until = min(shift.until, approved.until)
+  if from < until { Window { reader, role, hours: Span { from, until } } } else { none }
+}
