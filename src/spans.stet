@@ -7,6 +7,11 @@ pub type Seconds = Int where 0 <= it <= 1 << 38
 // A span includes `from`, and stops just before `until`.
 pub data Span { from: Instant, until: Instant } where from < until
 
+// Returns none if no time lies between the two.
+pub fn between(from: Instant, until: Instant) -> Span? {
+  if from < until { Span { from, until } } else { none }
+}
+
 pub fn Span.has(self, time: Instant) -> Bool { @from <= time < @until }
 
 pub fn Span.seconds(self) -> Int { @until - @from }

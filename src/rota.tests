@@ -1,0 +1,94 @@
+import tzdata
+
+fn clock(name: Str) -> Zone { tzdata.load(name) else panic("a known zone") }
+fn date(text: Str) -> Date { Date.parse(text) else panic("a valid date") }
+
+fn daily(from: Str, through: Str, start: Str, end: Str) -> Pattern {
+  Pattern {
+    from: date(from),
+    through: date(through),
+    start: TimeOfDay.parse(start) else panic("a valid time"),
+    end: TimeOfDay.parse(end) else panic("a valid time"),
+  }
+}
+
+fn in_utc(span: Span) -> Text {
+  [span.from, span.until].map(at => zone.format("%m-%d %R", Moment.from_seconds(at))).join(" to ")
+}
+
+fn worked(
+  pattern: Pattern,
+  place: Str,
+  from: Str = "2027-01-01",
+  through: Str = "2027-12-31",
+) -> List<Text> {
+  wanted = whole_days(date(from), date(through), clock("UTC")) else panic("dates in order")
+  pattern.shifts(clock(place), wanted).map(shift => in_utc(shift))
+}
+
+test "weekdays and exceptions go by the local date on which a shift starts" {
+  mornings = daily("2027-03-01", "2027-03-09", "07:00", "15:00")
+  pattern = Pattern { ..mornings, days: [:mon, :sun], except: [date("2027-03-08")] }
+  expect worked(pattern, "Australia/Sydney")
+    == ["02-28 20:00 to 03-01 04:00", "03-06 20:00 to 03-07 04:00"]
+}
+
+test "a night shift is shorter in spring, and longer in autumn" {
+  expect worked(daily("2027-03-13", "2027-03-13", "22:00", "06:00"), "America/New_York")
+    == ["03-14 03:00 to 03-14 10:00"]
+  expect worked(daily("2027-11-06", "2027-11-06", "22:00", "06:00"), "America/New_York")
+    == ["11-07 02:00 to 11-07 11:00"]
+}
+
+test "a time that comes twice gives the shorter shift" {
+  expect worked(daily("2027-10-31", "2027-10-31", "01:30", "09:00"), "Europe/London")
+    == ["10-31 01:30 to 10-31 09:00"]
+  expect worked(daily("2027-10-30", "2027-10-30", "18:00", "01:30"), "Europe/London")
+    == ["10-30 17:00 to 10-31 00:30"]
+}
+
+test "a time that's skipped comes when the clocks jump" {
+  expect worked(
+    daily("2027-03-28", "2027-03-28", each("01:00", "01:59:59"), "09:00"),
+    "Europe/London",
+  ) == ["03-28 01:00 to 03-28 08:00"]
+  expect worked(daily("2027-03-28", "2027-03-28", "01:10", "01:50"), "Europe/London").is_empty()
+}
+
+test "a shift that ends at its starting time lasts a day" {
+  expect worked(daily("2027-05-01", "2027-05-01", "08:00", "08:00"), "Asia/Kolkata")
+    == ["05-01 02:30 to 05-02 02:30"]
+}
+
+test "a long shift is found days after it began" {
+  weekend = Pattern {
+    ..daily("2027-01-01", "2027-12-31", "17:00", "08:00"),
+    days: [:fri],
+    ends_days_later: 3,
+  }
+
+  expect worked(weekend, "UTC", "2027-03-08", "2027-03-08") == ["03-05 17:00 to 03-08 08:00"]
+}
+
+test "an endless pattern gives the wanted shifts, on both sides of the date line" {
+  always_on = daily("0000-01-01", "9999-12-31", "13:30", "13:30")
+  expect worked(always_on, "Pacific/Kiritimati", "2027-03-08", "2027-03-08")
+    == ["03-07 23:30 to 03-08 23:30", "03-08 23:30 to 03-09 00:00"]
+  expect worked(always_on, "Pacific/Pago_Pago", "2027-03-08", "2027-03-08")
+    == ["03-07 00:30 to 03-08 00:30", "03-08 00:30 to 03-09 00:00"]
+}
+
+test "the last shift ends with the calendar" {
+  expect worked(
+    daily("9999-12-31", "9999-12-31", "22:00", "06:00"),
+    "Asia/Tokyo",
+    "9999-12-31",
+    "9999-12-31",
+  ) == ["12-31 13:00 to 12-31 15:00"]
+}
+
+test "whole days run from one local midnight to another" {
+  day = whole_days(date("2027-03-14"), date("2027-03-14"), clock("America/New_York"))
+  expect day.map(span => in_utc(span)) == "03-14 05:00 to 03-15 04:00"
+  expect whole_days(date("2011-12-30"), date("2011-12-30"), clock("Pacific/Apia")) is none
+}
