@@ -64,7 +64,7 @@ fn Pattern.starts_on(self, date: Date) -> Bool {
   (@days?.has(Weekday.all[date.weekday() - 1]) else true) and not @except.has(date)
 }
 
-fn utc_day(instant: Instant) -> Int { instant.floor_div(24 * 60 * 60) }
+fn utc_day(instant: Instant) -> Int { instant.floor_div(spans.day) }
 
 data Instants { earliest: Instant, latest: Instant }
 

@@ -1,8 +1,11 @@
 // Times and spans of time, in whole seconds.
 
-// Seconds since the start of 1970 in UTC. The range holds every date that can be written.
-pub type Instant = Int where -(1 << 38) <= it <= 1 << 38
-pub type Seconds = Int where 0 <= it <= 1 << 38
+pub const day = 24 * 60 * 60
+pub const end_of_time = 1 << 38  // This is after the year 9999, the last that a date can have.
+
+// Seconds since the start of 1970 in UTC.
+pub type Instant = Int where -end_of_time <= it <= end_of_time
+pub type Seconds = Int where 0 <= it <= end_of_time
 
 // A span includes `from`, and stops just before `until`.
 pub data Span { from: Instant, until: Instant } where from < until

@@ -1,0 +1,171 @@
+// Reads a planner's JSON file, checks its names, and turns its local dates into real time.
+import format { Flat }
+import json { Json }
+import time { Date }
+import tzdata
+import unicode
+import zone { Zone }
+import ./roster { Approval, Duty, Reader, Scan }
+import ./rota { Pattern }
+import ./spans { Instant, Span }
+import ./verdicts { Role, Timing }
+
+// The period runs from midnight to midnight on each site's own clock.
+pub data Site { name: Text, clock: Zone, period: Span, scans: List<Scan> }
+
+// Shifts are followed as far as `horizon`, which is past the target of every scan in the period.
+pub data Plan { sites: List<Site>, readers: List<Reader>, horizon: Instant }
+
+pub data Invalid { message: Text }
+
+type Name = Text where not it.is_blank(), "can't be blank"
+type Names = List<Text> where not it.is_empty(), "can't be empty"
+type Minutes = u32 where it >= 1
+
+data PlanFile is Json {
+  period: Dates,
+  look_ahead_days: u32 = 14,
+  sites: List<SiteEntry>,
+  scans: List<ScanEntry>,
+  readers: List<ReaderEntry>,
+} where not sites.is_empty() and not scans.is_empty(), "needs at least one site and one scan"
+
+data Dates { from: Date, through: Date } where from <= through, "`through` is before `from`"
+data SiteEntry { name: Name, zone: Text, scans: Names? }
+
+data ScanEntry { name: Name, specialty: Name, urgencies: List<UrgencyEntry> }
+  where not urgencies.is_empty(), "needs at least one urgency"
+
+data UrgencyEntry { name: Name, reading_minutes: Minutes, target_minutes: Minutes }
+
+data ReaderEntry {
+  name: Name,
+  zone: Text,
+  specialties: List<Text>,
+  approvals: List<ApprovalEntry>,
+  shifts: List<DutyEntry> = [],
+  backup: List<BackupEntry> = [],
+}
+
+data ApprovalEntry { site: Name, dates: Flat<Dates> }
+data DutyEntry { pattern: Flat<Pattern>, sites: Names?, urgencies: Names? }
+data BackupEntry { duty: Flat<DutyEntry>, call_out_minutes: u32 }
+
+// An unknown field is refused, since a misspelled limit on a shift would make up cover.
+pub fn parse(source: Str) -> Plan {
+  file = json.decode_strict<PlanFile>(source) catch e { fail Invalid { message: "{e}" } }
+
+  check_distinct("sites", file.sites.map(site => site.name))
+  check_distinct("scans", file.scans.map(scan => scan.name))
+  check_distinct("readers", file.readers.map(reader => reader.name))
+  for scan in file.scans {
+    check_distinct("urgencies of {scan.name}", scan.urgencies.map(urgency => urgency.name))
+  }
+
+  sites = file.sites.map(site => file.site(site))
+  wanted = time_that_matters(sites, file.look_ahead_days)
+  readers = file.readers.map(reader => file.reader(reader, sites, wanted))
+  Plan { sites, readers, horizon: wanted.until }
+}
+
+// One person who was entered twice would pass for two readers, so spelling is compared loosely.
+fn check_distinct(what: Str, names: [Text]) {
+  var seen = Set<Text>()
+  for name in names {
+    if not seen.add(unicode.name_key(name)) {
+      fail Invalid { message: "two {what} are named \"{name}\"" }
+    }
+  }
+}
+
+fn unknown(owner: Str, what: Str, name: Str) -> Invalid {
+  Invalid { message: "{owner}: no {what} is named \"{name}\"" }
+}
+
+fn PlanFile.site(self, entry: SiteEntry) -> Site {
+  clock = tzdata.load(entry.zone) else fail unknown(entry.name, "time zone", entry.zone)
+  period = rota.whole_days(@period.from, @period.through, clock)
+    else fail Invalid { message: "{entry.name}: its calendar skips the whole period" }
+  for kind in entry.scans else [] {
+    if not @scans.any(scan => scan.name == kind) { fail unknown(entry.name, "scan", kind) }
+  }
+
+  var scans = List<Scan>()
+  for scan in @scans {
+    if entry.scans is some(kinds) and not kinds.has(scan.name) { continue }
+    for urgency in scan.urgencies {
+      scans.push(Scan {
+        site: entry.name,
+        kind: scan.name,
+        urgency: urgency.name,
+        specialty: scan.specialty,
+        timing: Timing {
+          reading: seconds(urgency.reading_minutes),
+          target: seconds(urgency.target_minutes),
+        },
+      })
+    }
+  }
+
+  Site { name: entry.name, clock, period, scans }
+}
+
+fn seconds(minutes: u32) -> spans.Seconds { Int(minutes) * 60 }
+
+// From the first arrival to the last target, and then the look-ahead.
+fn time_that_matters(sites: [Site], look_ahead_days: u32) -> Span {
+  require not sites.is_empty()
+
+  var from = sites[0].period.from, last_target: Int = sites[0].period.until
+  for site in sites {
+    from = min(from, site.period.from)
+    for scan in site.scans {
+      last_target = max(last_target, site.period.until + scan.timing.target)
+    }
+  }
+
+  // No shift can be dated after the end of time, so stopping there loses none.
+  Span { from, until: min(last_target + Int(look_ahead_days) * spans.day, spans.end_of_time) }
+}
+
+fn PlanFile.reader(self, entry: ReaderEntry, sites: [Site], wanted: Span) -> Reader {
+  clock = tzdata.load(entry.zone) else fail unknown(entry.name, "time zone", entry.zone)
+  var approvals = List<Approval>()
+  for approval in entry.approvals {
+    site = sites.first_where(site => site.name == approval.site)
+      else fail unknown(entry.name, "site", approval.site)
+    dates = approval.dates.value
+    if rota.whole_days(dates.from, dates.through, site.clock) is some(valid) {
+      approvals.push(Approval { site: site.name, valid })
+    }
+  }
+
+  var duties = List<Duty>()
+  for shift in entry.shifts {
+    @check_limits(entry.name, shift)
+    duties.push(shift.duty(:shift, clock, wanted))
+  }
+
+  for backup in entry.backup {
+    @check_limits(entry.name, backup.duty.value)
+    duties.push(backup.duty.value.duty(:backup(seconds(backup.call_out_minutes)), clock, wanted))
+  }
+
+  Reader { name: entry.name, specialties: entry.specialties, approvals, duties }
+}
+
+fn PlanFile.check_limits(self, reader: Str, duty: DutyEntry) {
+  for name in duty.sites else [] {
+    if not @sites.any(site => site.name == name) { fail unknown(reader, "site", name) }
+  }
+
+  for name in duty.urgencies else [] {
+    if not @scans.any(scan => scan.urgencies.any(urgency => urgency.name == name)) {
+      fail unknown(reader, "urgency", name)
+    }
+  }
+}
+
+fn DutyEntry.duty(self, role: Role, clock: Zone, wanted: Span) -> Duty {
+  Duty { role, shifts: @pattern.value.shifts(clock, wanted), sites: @sites, urgencies: @urgencies }
+}

@@ -1,0 +1,73 @@
+const example: Str = embed "../examples/group.json"
+
+fn instant(text: Str) -> Instant { (time.parse(text) else panic("a valid time")).seconds() }
+
+// Why the example is refused once `was` is replaced by `now`.
+fn refusal(was: Str, now: Str) -> Text {
+  _ = parse(example.replace(was, now)) catch e { return e.message }
+  "accepted"
+}
+
+test "each site has its own midnights and its own scans" {
+  plan = parse(example)
+  expect plan.sites[0].period
+    == Span { from: instant("2027-03-12T05:00:00Z"), until: instant("2027-03-16T04:00:00Z") }
+  expect plan.sites[1].period.from == instant("2027-03-12T06:00:00Z")
+  expect plan.sites[0].scans.map(scan => scan.urgency) == ["stat", "routine", "urgent"]
+  expect plan.sites[1].scans.map(scan => scan.timing) == [Timing { reading: 600, target: 14400 }]
+}
+
+test "an approval ends on the site's clock, and a shift on the reader's" {
+  ben = parse(example).readers[1]
+  expect ben.approvals[0].valid.until == instant("2027-03-15T00:00:00-04:00")
+  expect ben.duties[0].shifts[0].until == instant("2027-03-12T19:00:00+11:00")
+}
+
+test "a backup keeps its call-out and its limits" {
+  duty = parse(example).readers[2].duties[0]
+  expect duty.role == :backup(1800) and duty.sites is none and duty.urgencies == ["stat"]
+}
+
+test "shifts are followed past the longest target" {
+  expect parse(example).horizon == instant("2027-03-31T04:00:00Z")
+  expect parse(example.replace(`"period"`, `"look_ahead_days": 0, "period"`)).horizon
+    == instant("2027-03-17T04:00:00Z")
+  expect parse(example.replace(`"period"`, `"look_ahead_days": 4294967295, "period"`)).horizon
+    == spans.end_of_time
+}
+
+test "a name that refers to nothing is refused" {
+  expect refusal(`"site": "Lakeside"`, `"site": "Lake"`) == `Ana Ruiz: no site is named "Lake"`
+  expect refusal(`["Chest X-ray"]`, `["MRI"]`) == `Lakeside: no scan is named "MRI"`
+  expect refusal(`["stat"]`, `["now"]`) == `Cleo Shah: no urgency is named "now"`
+  expect refusal(`"18:00"`, `"18:00", "sites": ["Hill"]`) == `Ana Ruiz: no site is named "Hill"`
+  expect refusal("Europe/London", "London") == `Cleo Shah: no time zone is named "London"`
+  expect refusal("America/Chicago", "Chicago") == `Lakeside: no time zone is named "Chicago"`
+}
+
+test "a name that's given twice is refused" {
+  expect refusal("Ben Okafor", "ana ruiz ") == `two readers are named "ana ruiz "`
+  expect refusal("Lakeside", "Harbor") == `two sites are named "Harbor"`
+  expect refusal("Chest X-ray", "CT head") == `two scans are named "CT head"`
+  expect refusal("routine", "stat") == `two urgencies of CT head are named "stat"`
+}
+
+test "a misspelled or missing field is refused" {
+  expect refusal(`"days"`, `"day"`).ends_with("day isn't allowed here. Did you mean days?")
+  expect refusal(`, "through": "2027-03-14"`, "") == `"readers[1].approvals[0].through": is needed`
+  expect refusal(`"call_out_minutes": 30,`, "")
+    == `"readers[2].backup[0].call_out_minutes": is needed`
+}
+
+test "a bad value is refused, with its place" {
+  expect refusal(`"reading_minutes": 20`, `"reading_minutes": 0`)
+    == `"scans[0].urgencies[0].reading_minutes": must be at least 1`
+  expect refusal("2027-03-12", "2027-03-16") == "\"period\": `through` is before `from`"
+  expect refusal("2025-03-15", "2028-03-15")
+    == "\"readers[1].approvals[0]\": `through` is before `from`"
+  expect refusal(`"18:00"`, `"07:00", "ends_days_later": 0`)
+    == "\"readers[0].shifts[0]\": `end` has to be after `start`"
+  expect refusal("18:00", "18:00:00.500")
+    == `"readers[0].shifts[0].end": can't have a fraction of a second`
+  expect refusal(`["stat"]`, "[]") == `"readers[2].backup[0].urgencies": can't be empty`
+}
