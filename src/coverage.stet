@@ -142,3 +142,19 @@ pub fn Coverage.at(self, arrival: Instant) -> Verdict? {
   if not @period.has(arrival) { return none }
   @pieces[@pieces.partition_point(piece => piece.arrivals.until <= arrival)].verdict
 }
+
+// How many seconds of the period have each kind of cover.
+pub data Totals { covered: Int, fragile: Int, uncovered: Int }
+
+pub fn Coverage.totals(self) -> Totals {
+  var totals = Totals { covered: 0, fragile: 0, uncovered: 0 }
+  for stretch in @stretches {
+    match stretch.cover {
+      :covered => totals.covered += stretch.arrivals.seconds()
+      :fragile(_) => totals.fragile += stretch.arrivals.seconds()
+      :uncovered => totals.uncovered += stretch.arrivals.seconds()
+    }
+  }
+
+  totals
+}

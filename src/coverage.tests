@@ -59,6 +59,7 @@ test "every arrival agrees with the model" (people: People, reading: Short, targ
   scan = Scan { site: "North", kind: "CT head", urgency: "stat", specialty: "neuro", timing }
   found = analyze(people.map(person => person.reader()), scan, Span { from: 2, until: 22 })
   expect found.at(1) is none and found.at(22) is none
+  var seconds = [0; 3]  // With no reader in time, with one, and with more.
   for arrival in 2..22 {
     var finishes = List<(Int, Bool, Size)>()
     for id, person in people {
@@ -68,6 +69,7 @@ test "every arrival agrees with the model" (people: People, reading: Short, targ
     }
 
     in_time = finishes.filter(finish => finish.0 - arrival <= target)
+    seconds[min(in_time.size, 2)] += 1
     cover: Cover = match in_time.size {
       0 => :uncovered
       1 => :fragile(in_time[0].2)
@@ -85,4 +87,7 @@ test "every arrival agrees with the model" (people: People, reading: Short, targ
         .map(stretch => stretch.cover)
       == [cover]
   }
+
+  expect found.totals()
+    == Totals { uncovered: seconds[0], fragile: seconds[1], covered: seconds[2] }
 }

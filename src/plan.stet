@@ -13,6 +13,11 @@ import ./verdicts { Role, Timing }
 // The period runs from midnight to midnight on each site's own clock.
 pub data Site { name: Text, clock: Zone, period: Span, scans: List<Scan> }
 
+// Writes a time on the site's clock. The offset tells the two halves of a repeated hour apart.
+pub fn Site.timestamp(self, instant: Instant) -> Text {
+  @clock.format("%FT%T%:z", Moment.from_seconds(instant))
+}
+
 // Shifts are followed as far as `horizon`, which is past the target of every scan in the period.
 pub data Plan { sites: List<Site>, readers: List<Reader>, horizon: Instant }
 

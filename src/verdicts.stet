@@ -41,6 +41,14 @@ pub fn Window.beats(self, other: Window, arrival: Instant) -> Bool {
 // How many people could meet the target: none, just this reader, or at least two.
 pub type Cover = uncovered | fragile(reader: Size) | covered
 
+pub fn Cover.word(self) -> Text {
+  match self {
+    :uncovered => "uncovered"
+    :fragile(_) => "fragile"
+    :covered => "covered"
+  }
+}
+
 pub fn Cover.plus(self, other: Cover) -> Cover {
   if self is :uncovered { return other }
   if other is :uncovered or other == self { self } else { :covered }

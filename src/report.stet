@@ -1,0 +1,47 @@
+// Writes a Coverage for people to read. Times are on the site's clock.
+import printf
+import unicode
+import ./coverage { Coverage }
+import ./plan { Plan, Site }
+import ./roster { Scan }
+import ./spans { Span }
+import ./verdicts { Cover }
+
+// The spans that would miss their target, and those that depend on a single reader.
+pub fn gaps(found: Coverage, site: Site, group: Plan) -> Text {
+  var rows: List<List<Text>> = [["from", "before", "length", "cover", "depends on"]]
+  for stretch in found.stretches {
+    if stretch.cover is :covered { continue }
+    sole = if stretch.cover is :fragile(reader) { group.readers[reader].name } else { "" }
+    rows.push(
+      ends(stretch.arrivals, site)
+        + [length(stretch.arrivals.seconds()), stretch.cover.word(), sole]
+    )
+  }
+
+  if rows.size == 1 { heading(found) } else { heading(found) + unicode.format_table(rows, []) }
+}
+
+fn title(scan: Scan) -> Text {
+  names = printf.replace_control_chars("{scan.site}, {scan.kind}, {scan.urgency}")
+  "{names} ({length(scan.timing.reading)} to read, target {length(scan.timing.target)})"
+}
+
+fn heading(found: Coverage) -> Text {
+  totals = found.totals()
+  "{title(found.scan)}\ncovered {length(totals.covered)}, fragile {length(totals.fragile)}, "
+    + "uncovered {length(totals.uncovered)}\n"
+}
+
+fn ends(span: Span, site: Site) -> List<Text> {
+  [site.timestamp(span.from), site.timestamp(span.until)]
+}
+
+fn length(seconds: Int) -> Text {
+  if seconds == 0 { return "0m" }
+  parts = [(seconds / 3600, "h"), (seconds / 60 % 60, "m"), (seconds % 60, "s")]
+  parts.filter(((count, _)) => count > 0).map(((count, unit)) => "{count}{unit}").join(" ")
+}
+
+expect length(90_061) == "25h 1m 1s"
+expect length(3601) == "1h 1s"
