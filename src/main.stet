@@ -10,6 +10,7 @@ import ./roster { Scan }
 // Finds the hours when scans would have no qualified radiologist to read them in time.
 type Command =
   | gaps(plan: cli.FileOrDash, Options)  // list the spans that are uncovered or fragile
+  | map(plan: cli.FileOrDash, Options)   // name the first reader for every arrival
 
 data Options {
   site: Text?,     // only this site
@@ -53,7 +54,10 @@ fn Options.selects(self, scan: Scan) -> Bool {
 }
 
 fn run(command: Command) -> Outcome {
-  :gaps(file, options) = command
+  (file, options) = match command {
+    :gaps(named, given) | :map(named, given) => (named, given)
+  }
+
   group = read_plan(file)
   var outcome = Outcome.in_time, has_printed = false
   for site in group.sites {
@@ -62,7 +66,11 @@ fn run(command: Command) -> Outcome {
       found = coverage.analyze(group.readers, scan, site.period)
       if found.totals().uncovered > 0 { outcome = :uncovered }
       if has_printed { print("\n") }
-      print(report.gaps(found, site, group))
+      print(match command {
+        :gaps(_, _) => report.gaps(found, site, group)
+        :map(_, _) => report.map(found, site, group)
+      })
+
       has_printed = true
     }
   }

@@ -30,6 +30,32 @@ test "gaps lists the uncovered and the fragile spans" with scenarios {
   })
 }
 
+test "map names the first reader, even one who is late" with scenarios {
+  expected = """
+    Harbor, CT head, stat (20m to read, target 1h)
+    covered 9h 50m 1s, fragile 5h, uncovered 9h 9m 59s
+    from                       before                     cover      first reader        turnaround
+    2027-03-15T00:00:00-04:00  2027-03-15T02:50:00-04:00  uncovered  Cleo Shah (backup)  3h 50m down to 1h 1s
+    2027-03-15T02:50:00-04:00  2027-03-15T07:20:00-04:00  fragile    Cleo Shah (backup)  1h down to 50m
+    2027-03-15T07:20:00-04:00  2027-03-15T07:30:00-04:00  covered    Cleo Shah (backup)  50m
+    2027-03-15T07:30:00-04:00  2027-03-15T17:10:01-04:00  covered    Ana Ruiz            50m down to 20m
+    2027-03-15T17:10:01-04:00  2027-03-15T17:40:01-04:00  fragile    Ana Ruiz            20m
+    2027-03-15T17:40:01-04:00  2027-03-16T00:00:00-04:00  uncovered  Ana Ruiz            14h 39m 59s down to 8h 20m 1s
+
+    """
+  with_tool(() => {
+    expect run_command("map - --urgency stat", input: example.replace("2027-03-12", "2027-03-15"))
+      == CommandResult { exit_code: 1, stdout: expected }
+  })
+}
+
+test "map says how far it looked when it finds nobody" with scenarios {
+  with_tool(() => {
+    result = run_command("map - --urgency stat", input: example.replace(`: "neuro"`, `: "heart"`))
+    expect result.stdout.ends_with("uncovered  nobody        unread at 2027-03-31T00:00:00-04:00\n")
+  })
+}
+
 test "the exit code is 0 if no arrival is uncovered" with scenarios {
   expected =
     "Harbor, CT head, routine (30m to read, target 24h)\ncovered 95h, fragile 0m, uncovered 0m\n"

@@ -5,7 +5,7 @@ import ./coverage { Coverage }
 import ./plan { Plan, Site }
 import ./roster { Scan }
 import ./spans { Span }
-import ./verdicts { Cover }
+import ./verdicts { Window }
 
 // The spans that would miss their target, and those that depend on a single reader.
 pub fn gaps(found: Coverage, site: Site, group: Plan) -> Text {
@@ -20,6 +20,34 @@ pub fn gaps(found: Coverage, site: Site, group: Plan) -> Text {
   }
 
   if rows.size == 1 { heading(found) } else { heading(found) + unicode.format_table(rows, []) }
+}
+
+// Every arrival's first reader. In a row, the turnaround falls while scans wait for that reader,
+// and then stays level.
+pub fn map(found: Coverage, site: Site, group: Plan) -> Text {
+  var rows: List<List<Text>> = [["from", "before", "cover", "first reader", "turnaround"]]
+  for piece in found.pieces {
+    reading: List<Text> = match piece.verdict.first {
+      some(window) => [reader_in(window, group), turnaround(window, found.scan, piece.arrivals)]
+      none => ["nobody", "unread at {site.timestamp(group.horizon)}"]
+    }
+
+    rows.push(ends(piece.arrivals, site) + [piece.verdict.cover.word()] + reading)
+  }
+
+  heading(found) + unicode.format_table(rows, [])
+}
+
+fn reader_in(window: Window, group: Plan) -> Text {
+  name = group.readers[window.reader].name
+  if window.role is :backup(_) { "{name} (backup)" } else { name }
+}
+
+fn turnaround(window: Window, scan: Scan, arrivals: Span) -> Text {
+  last = arrivals.until - 1
+  longest = window.finish(scan.timing, arrivals.from) - arrivals.from
+  shortest = window.finish(scan.timing, last) - last
+  if longest == shortest { length(longest) } else { "{length(longest)} down to {length(shortest)}" }
 }
 
 fn title(scan: Scan) -> Text {
