@@ -129,8 +129,15 @@ fn time_that_matters(sites: [Site], look_ahead_days: u32) -> Span {
     }
   }
 
-  // No shift can be dated after the end of time, so stopping there loses none.
-  Span { from, until: min(last_target + Int(look_ahead_days) * spans.day, spans.end_of_time) }
+  // A time outside the calendar can't be written in a report. A day is left for a zone's offset.
+  until = last_target + Int(look_ahead_days) * spans.day
+  if from - spans.day < time.min_millis / 1000 or until + spans.day > time.max_millis / 1000 {
+    fail Invalid {
+      message: "the period, with its targets and look-ahead, has to fit inside the years 0 to 9999",
+    }
+  }
+
+  Span { from, until }
 }
 
 fn PlanFile.reader(self, entry: ReaderEntry, sites: [Site], wanted: Span) -> Reader {

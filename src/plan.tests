@@ -32,8 +32,14 @@ test "shifts are followed past the longest target" {
   expect parse(example).horizon == instant("2027-03-31T04:00:00Z")
   expect parse(example.replace(`"period"`, `"look_ahead_days": 0, "period"`)).horizon
     == instant("2027-03-17T04:00:00Z")
-  expect parse(example.replace(`"period"`, `"look_ahead_days": 4294967295, "period"`)).horizon
-    == spans.end_of_time
+}
+
+test "a period that runs off the calendar is refused" {
+  expect refusal("2027-03-15", "9999-12-31").ends_with("the years 0 to 9999")
+  expect refusal("2027-03-12", "0000-01-01").ends_with("the years 0 to 9999")
+  expect refusal("1440", "4294967295").ends_with("the years 0 to 9999")
+  expect refusal(`"period"`, `"look_ahead_days": 4294967295, "period"`)
+    .ends_with("the years 0 to 9999")
 }
 
 test "a name that refers to nothing is refused" {

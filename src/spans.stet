@@ -1,7 +1,7 @@
 // Times and spans of time, in whole seconds.
 
 pub const day = 24 * 60 * 60
-pub const end_of_time = 1 << 38  // This is after the year 9999, the last that a date can have.
+const end_of_time = 1 << 38  // This is after the year 9999, the last that a date can have.
 
 // Seconds since the start of 1970 in UTC.
 pub type Instant = Int where -end_of_time <= it <= end_of_time
