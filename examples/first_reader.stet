@@ -1,0 +1,34 @@
+// Uses the library to ask who would read each kind of scan, if it arrived at one given time.
+import time
+import /src/coverage
+import /src/plan
+
+const source: Str = embed "group.json"
+
+fn first_readers(when: Str) -> List<Text> {
+  arrival = (time.parse(when) else panic("a valid time")).seconds()
+  group = plan.parse(source)
+  var lines = List<Text>()
+  for site in group.sites {
+    for scan in site.scans {
+      found = coverage.analyze(group.readers, scan, site.period)
+      verdict = found.at(arrival) else panic("the time is in the period")
+      name = if verdict.first is some(window) {
+        group.readers[window.reader].name
+      } else {
+        "nobody"
+      }
+
+      lines.push("{site.name}, {scan.kind}, {scan.urgency}: {name}, {verdict.cover.word()}")
+    }
+  }
+
+  lines
+}
+
+expect first_readers("2027-03-15T01:00:00-04:00")[0]
+  == "Harbor, CT head, stat: Cleo Shah, uncovered"
+
+fn main() {
+  for line in first_readers("2027-03-15T01:00:00-04:00") { Console.print(line) }
+}
