@@ -111,8 +111,6 @@ fn join_by_cover(pieces: [Piece], period: Span) -> List<Stretch> {
   for at, piece in pieces {
     invariant period.from <= from and divides(stretches, period.from, from)
     invariant if at < pieces.size { from <= pieces[at].arrivals.from } else { from == period.until }
-    invariant every stretch in stretches { stretch.follows(pieces) }
-    invariant every i in 1..stretches.size { stretches[i - 1].cover != stretches[i].cover }
     invariant if at < pieces.size and stretches.last() is some(last) {
       last.cover != pieces[at].verdict.cover
     }

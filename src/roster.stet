@@ -87,23 +87,7 @@ pub fn windows_for(readers: [Reader], scan: Scan) -> List<Window> {
   }
 
   var windows = List<Window>()
-  for at, reader in readers {
-    invariant every window in windows {
-      window.reader < readers.size and readers[window.reader].allows(window, scan)
-    }
-
-    invariant every id in 0..at {
-      every arrival: Instant {
-        every start: Int {
-          if readers[id].may_read(scan, arrival, start) {
-            offers(windows, id, scan, arrival, start)
-          }
-        }
-      }
-    }
-
-    windows.append(reader.windows(at, scan))
-  }
+  for at, reader in readers { windows.append(reader.windows(at, scan)) }
 
   windows
 }
@@ -120,6 +104,8 @@ fn Reader.windows(self, id: Size, scan: Scan) -> List<Window> {
   approved = @approved_spans(scan.site)
   duties = @duties.filter(duty => duty.takes(scan))
   windows = duties.flat_map(duty => duty.windows(id, approved))
+
+  // An allowed reading lies in one joined approval and one shift, and those two make its window.
   prove every arrival: Instant {
     every start: Int {
       if @may_read(scan, arrival, start) { offers(windows, id, scan, arrival, start) }

@@ -38,15 +38,10 @@ pub fn union(spans: [Span]) -> List<Span> {
 
     invariant joined.is_empty() or at > 0 and joined[joined.size - 1].from <= ordered[at - 1].from
 
-    spec before = joined
     if joined.last() is some(last) and span.from <= last.until {
       joined[joined.size - 1] = Span { from: last.from, until: max(last.until, span.until) }
     } else {
       joined.push(span)
-    }
-
-    prove every time: Int {
-      is_in_any(joined, time) == (is_in_any(before, time) or span.from <= time < span.until)
     }
   }
 

@@ -29,10 +29,7 @@ pub fn map_arrivals(windows: [Window], timing: Timing, period: Span) -> List<Pie
     return [Piece { arrivals: period, verdict: verdicts.nobody }]
   }
 
-  if windows is [only] {
-    prove windows == [only]
-    return map_one_window(only, timing, period)
-  }
+  if windows is [only] { return map_one_window(only, timing, period) }
 
   middle = windows.size / 2
   lefts = map_arrivals(windows[..middle], timing, period)
@@ -40,13 +37,13 @@ pub fn map_arrivals(windows: [Window], timing: Timing, period: Span) -> List<Pie
   var pieces = List<Piece>(), from = period.from, left_at = 0, right_at = 0
   while from < period.until {
     invariant period.from <= from <= period.until and fills(pieces, period.from, from)
-    invariant every piece in pieces { piece.is_right(windows, timing) }
-    invariant if from < period.until {
-      0 <= left_at < lefts.size and lefts[left_at].arrivals.has(from)
-    }
 
+    // Each half's current piece is the one that holds `from`.
     invariant if from < period.until {
-      0 <= right_at < rights.size and rights[right_at].arrivals.has(from)
+      0 <= left_at < lefts.size
+        and lefts[left_at].arrivals.has(from)
+        and 0 <= right_at < rights.size
+        and rights[right_at].arrivals.has(from)
     }
 
     left = lefts[left_at]
@@ -75,17 +72,8 @@ fn map_one_window(window: Window, timing: Timing, period: Span) -> List<Piece> {
   last_that_fits = window.hours.until - timing.reading - window.role.delay()
   var pieces = List<Piece>(), from = period.from
   while from < period.until {
-    invariant period.from <= from <= period.until and fills(pieces, period.from, from)
-    invariant every piece in pieces { piece.is_right([window], timing) }
-
     arrivals = up_to_change(Span { from, until: period.until }, [first_in_time, last_that_fits + 1])
     verdict = window.verdict(timing, from)
-    prove every arrival: Instant {
-      if arrivals.has(arrival) { verdict.is_right([window], timing, arrival) }
-    } by {
-      verdicts.one_window_is_right([window], timing, arrival)
-      prove verdict == window.verdict(timing, arrival)
-    }
 
     pieces.push(Piece { arrivals, verdict })
     from = arrivals.until

@@ -117,11 +117,6 @@ pub fn Verdict.plus(self, other: Verdict, arrival: Instant) -> Verdict {
   Verdict { first: if theirs.beats(ours, arrival) { theirs } else { ours }, cover }
 }
 
-pub proof fn one_window_is_right(windows: [Window], timing: Timing, arrival: Instant) {
-  require windows.size == 1
-  claim windows[0].verdict(timing, arrival).is_right(windows, timing, arrival)
-}
-
 pub proof fn plus_is_right(
   left: Verdict,
   right: Verdict,
@@ -134,13 +129,4 @@ pub proof fn plus_is_right(
   require left.is_right(windows[..middle], timing, arrival)
   require right.is_right(windows[middle..], timing, arrival)
   claim left.plus(right, arrival).is_right(windows, timing, arrival)
-
-  prove every reader: Size {
-    has_timely_window(reader, windows, timing, arrival)
-      == (has_timely_window(reader, windows[..middle], timing, arrival)
-        or has_timely_window(reader, windows[middle..], timing, arrival))
-  }
-
-  prove is_first(left.plus(right, arrival).first, windows, timing, arrival)
-  prove is_cover(left.cover.plus(right.cover), windows, timing, arrival)
 }

@@ -35,6 +35,7 @@ proof fn windows_stand_for_readers(
   claim names_first(verdict.first, readers, scan, arrival)
   claim counts_readers(verdict.cover, readers, scan, arrival)
 
+  // Both ways of counting find the same people in time.
   prove every id: Size {
     meets_target(readers, id, scan, arrival)
       == verdicts.has_timely_window(id, windows, scan.timing, arrival)
