@@ -15,7 +15,12 @@ pub fn between(from: Instant, until: Instant) -> Span? {
   if from < until { Span { from, until } } else { none }
 }
 
-pub fn Span.has(self, time: Instant) -> Bool { @from <= time < @until }
+pub fn Span.has(self, time: Instant) -> Bool {
+  // The main claims pick their arrivals with this, so it mustn't leave any out.
+  claim result == any second in @from..@until { second == time }
+
+  @from <= time < @until
+}
 
 pub fn Span.seconds(self) -> Int { @until - @from }
 
