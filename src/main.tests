@@ -1,5 +1,5 @@
 // These tests run the real main on a simulated machine.
-import server/scenarios { CommandResult, run_command, start_command }
+import server/scenarios { CommandResult, run_command, start_command, write_file }
 
 const example: Str = embed "../examples/group.json"
 
@@ -68,6 +68,23 @@ test "the exit code is 0 if no arrival is uncovered" with scenarios {
   })
 }
 
+test "the exit code is 1 if an earlier scan is uncovered, though the last isn't" with scenarios {
+  with_tool(() => {
+    expect run_command("gaps plan --scan 'CT head' --urgency routine").exit_code == 0
+    expect run_command("gaps plan --scan 'CT head'").exit_code == 1
+  })
+}
+
+test "each site's times are printed on its own clock" with scenarios {
+  command = each("gaps", "map")
+  with_tool(() => {
+    (harbor, rest) = run_command("{command} plan").stdout.cut_text("Lakeside")
+    lakeside = rest else panic("Lakeside is reported")
+    expect harbor.contains("-04:00") and not harbor.contains("-06:00")
+    expect lakeside.contains("-06:00") and not lakeside.contains("-04:00")
+  })
+}
+
 test "options choose among the sites and scans" with scenarios {
   with_tool(() => {
     expect run_command("gaps plan").stdout.count("to read") == 4
@@ -78,11 +95,21 @@ test "options choose among the sites and scans" with scenarios {
   })
 }
 
+test "an unknown option is refused" with scenarios {
+  with_tool(() => {
+    result = run_command("gaps plan --sight Harbor")
+    expect result.exit_code == 2 and result.stdout == "" and result.stderr.contains("--sight")
+  })
+}
+
 test "a plan that can't be read is refused" with scenarios {
   with_tool(() => {
     expect run_command("gaps x") == refused(`"x": no such file or folder`)
     expect run_command("gaps -", input: "\{")
       == refused("bad plan: must be JSON, but ends too soon")
+
+    write_file("binary", [0xff])
+    expect run_command("gaps binary") == refused("the plan isn't UTF-8")
   })
 }
 

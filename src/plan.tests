@@ -23,6 +23,23 @@ test "an approval ends on the site's clock, and a shift on the reader's" {
   expect ben.duties[0].shifts[0].until == instant("2027-03-12T19:00:00+11:00")
 }
 
+test "each approval is dated by its own site's clock" {
+  expect parse(example).readers[1].approvals[1].valid == Span {
+    from: instant("2026-01-01T00:00:00-06:00"),
+    until: instant("2028-01-01T00:00:00-06:00"),
+  }
+}
+
+test "a shift keeps its limit to some sites" {
+  ana = parse(example.replace(`"18:00"`, `"18:00", "sites": ["Lakeside"]`)).readers[0]
+  expect ana.duties[0].sites == ["Lakeside"]
+}
+
+test "a site keeps the shifts that end before the first site's period begins" {
+  ana = parse(example.replace("America/Chicago", "Asia/Tokyo")).readers[0]
+  expect ana.duties[0].shifts[0].until == instant("2027-03-12T08:00:00+09:00")
+}
+
 test "a backup keeps its call-out and its limits" {
   duty = parse(example).readers[2].duties[0]
   expect duty.role == :backup(1800) and duty.sites is none and duty.urgencies == ["stat"]
@@ -40,6 +57,13 @@ test "a period that runs off the calendar is refused" {
   expect refusal("1440", "4294967295").ends_with("the years 0 to 9999")
   expect refusal(`"period"`, `"look_ahead_days": 4294967295, "period"`)
     .ends_with("the years 0 to 9999")
+}
+
+test "a period that a site's calendar skips is refused" {
+  one_day = example.replace("2027-03-12", "2011-12-30").replace("2027-03-15", "2011-12-30")
+  expect parse(one_day.replace("America/Chicago", "Pacific/Apia")) fails Invalid {
+    message: "Lakeside: its calendar skips the whole period",
+  }
 }
 
 test "a name that refers to nothing is refused" {
