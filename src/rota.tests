@@ -1,6 +1,8 @@
+import random
 import tzdata
+import ./clock_model { clock }
+import ./draw
 
-fn clock(name: Str) -> Zone { tzdata.load(name) else panic("a known zone") }
 fn date(text: Str) -> Date { Date.parse(text) else panic("a valid date") }
 
 fn daily(from: Str, through: Str, start: Str, end: Str) -> Pattern {
@@ -91,4 +93,80 @@ test "whole days run from one local midnight to another" {
   day = whole_days(date("2027-03-14"), date("2027-03-14"), clock("America/New_York"))
   expect day.map(span => in_utc(span)) == "03-14 05:00 to 03-15 04:00"
   expect whole_days(date("2011-12-30"), date("2011-12-30"), clock("Pacific/Apia")) is none
+}
+
+test "a shift that starts and ends in the repeated hour is left out" {
+  expect worked(daily("2027-10-31", "2027-10-31", "01:10", "01:50"), "Europe/London").is_empty()
+}
+
+table ClockChange    | place: Str            | date: Str {
+  forward            | "America/New_York"    | "2027-03-14"
+  back               | "Europe/London"       | "2027-10-31"
+  half_hour_forward  | "Australia/Lord_Howe" | "2027-10-03"
+  half_hour_back     | "Australia/Lord_Howe" | "2027-04-04"
+  two_hours_back     | "Antarctica/Troll"    | "2027-10-31"
+  midnight_skipped   | "America/Havana"      | "2027-03-14"
+  midnight_twice     | "America/Havana"      | "2027-11-07"
+  back_from_midnight | "America/Santiago"    | "2027-04-04"
+  day_skipped        | "Pacific/Apia"        | "2011-12-30"
+  none_far_east      | "Pacific/Kiritimati"  | "2028-02-29"
+  none_far_west      | "Etc/GMT+12"          | "1969-12-31"
+}
+
+// Draws a pattern and a wanted span around `near`, and compares them with the model.
+fn expect_model_shifts(edit rng: random.Rng, place: Zone, near: Date) {
+  var pattern = draw.pattern_near(edit rng, near)
+  if rng.chance(0.2) {
+    pattern.end = pattern.end.plus(Duration.from_seconds(rng.below(900)))
+  }
+
+  all = clock_model.all_shifts(pattern, place)
+
+  // The wanted span often begins or ends within a second of where a shift does.
+  midnight = near.start_of_day().seconds()
+  edges = all.flat_map(shift => [shift.from, shift.until]).map(at => at + rng.between(-1, 1))
+    + List.filled_by(4, _ => midnight + rng.between(-20 * spans.day, 20 * spans.day))
+  for _ in 0..5 {
+    ends = rng.sample(edges, 2).sorted()
+    wanted = spans.between(ends[0], ends[1]) else continue
+    expect pattern.shifts(place, wanted)
+      == all
+        .filter(shift => shift.from < wanted.until and wanted.from < shift.until)
+        .map(shift => Span { ..shift, until: min(shift.until, wanted.until) })
+  }
+}
+
+fn expect_model_days(place: Zone, near: Date) {
+  dates = List.filled_by(3, i => Date.from_day_number(near.day_number() - 1 + i))
+  for at, from in dates {
+    for through in dates[at..] {
+      expect whole_days(from, through, place)
+        == spans.between(clock_model.start_of(from, place), clock_model.end_of(through, place))
+    }
+  }
+}
+
+test "a pattern gives all of its shifts and no others" (seed: Int) {
+  var rng = random.new(seed)
+  for change in ClockChange.all {
+    expect_model_shifts(edit rng, clock(change.place), date(change.date))
+  }
+}
+
+test "whole days follow the clock through each kind of change" {
+  change = each(ClockChange.all)
+  expect_model_days(clock(change.place), date(change.date))
+}
+
+test "shifts and whole days follow every zone through its changes in 2027" {
+  var rng = random.new(1)
+  for name in tzdata.names() {
+    place = clock(name)
+    var at = date("2027-01-01").start_of_day()
+    while time.date(at).year == 2027 {
+      expect_model_shifts(edit rng, place, time.date(at))
+      expect_model_days(place, time.date(at))
+      at = place.next_change(at) else break
+    }
+  }
 }
