@@ -1,3 +1,8 @@
+import random
+import ./coverage
+import ./draw
+import ./plan_model { Group }
+
 const example: Str = embed "../examples/group.json"
 
 fn instant(text: Str) -> Instant { (time.parse(text) else panic("a valid time")).seconds() }
@@ -100,4 +105,42 @@ test "a bad value is refused, with its place" {
   expect refusal("18:00", "18:00:00.500")
     == `"readers[0].shifts[0].end": can't have a fraction of a second`
   expect refusal(`["stat"]`, "[]") == `"readers[2].backup[0].urgencies": can't be empty`
+}
+
+test "a drawn plan's cover and first readers agree with the model" (seed: Int) {
+  var rng = random.new(seed)
+  group = draw.group(edit rng)
+  plan = parse(json.encode(group))
+  section = draw.one_of(edit rng, group.sections())
+  site = plan.sites.first_where(site => site.name == section.site.name) else panic("a lost site")
+  scan = site.scans.first_where(
+    scan => scan.kind == section.kind.name and scan.urgency == section.urgency.name
+  ) else panic("a lost scan")
+
+  found = coverage.analyze(plan.readers, scan, site.period)
+  for answer in group.answers(section) {
+    verdict = found.at(answer.arrival) else panic("a lost arrival")
+    expect verdict.first.map(
+      window => (plan.readers[window.reader].name, window.finish(scan.timing, answer.arrival))
+    ) == answer.first.map(reading => (reading.person, reading.finish))
+    expect match verdict.cover {
+      :uncovered => answer.in_time.is_empty()
+      :fragile(sole) => answer.in_time == [plan.readers[sole].name]
+      :covered => answer.in_time.size >= 2
+    }
+  }
+}
+
+fn all_stretches(group: Group) -> List<List<coverage.Stretch>> {
+  plan = parse(json.encode(group))
+  plan.sites.flat_map(
+    site => site.scans.map(scan => coverage.analyze(plan.readers, scan, site.period).stretches)
+  )
+}
+
+test "the look-ahead never changes a span's cover" (seed: Int, days: u16) {
+  var rng = random.new(seed)
+  group = draw.group(edit rng)
+  expect all_stretches(Group { ..group, look_ahead_days: Int(days) })
+    == all_stretches(Group { ..group, look_ahead_days: 0 })
 }
