@@ -1,5 +1,9 @@
 // These tests run the real main on a simulated machine.
+import json
+import random
 import server/scenarios { CommandResult, run_command, start_command, write_file }
+import ./draw
+import ./report_model
 
 const example: Str = embed "../examples/group.json"
 
@@ -118,5 +122,45 @@ test "lost output has its own exit code" with scenarios {
     process = start_command("gaps plan")
     process.close_output()
     expect process.wait_for_exit(1m) == 3
+  })
+}
+
+test "both reports of a drawn plan, and their exit codes, agree with the model" (seed: Int)
+    with scenarios {
+  var rng = random.new(seed)
+  group = draw.group(edit rng)
+  var sections = group.sections(), options = ""
+  chosen = draw.one_of(edit rng, sections)
+  if rng.chance(0.3) {
+    options.add(" --site {chosen.site.name}")
+    sections.retain(section => section.site == chosen.site)
+  }
+
+  if rng.chance(0.5) {
+    options.add(" --scan {chosen.kind.name}")
+    sections.retain(section => section.kind == chosen.kind)
+  }
+
+  if rng.chance(0.5) {
+    options.add(" --urgency {chosen.urgency.name}")
+    sections.retain(section => section.urgency.name == chosen.urgency.name)
+  }
+
+  with_tool(() => {
+    gaps = run_command("gaps -{options}", input: json.encode(group))
+    map = run_command("map -{options}", input: json.encode(group))
+    gap_sections = gaps.stdout.split_text("\n\n").list()
+    map_sections = map.stdout.split_text("\n\n").list()
+    expect gap_sections.size == sections.size and map_sections.size == sections.size
+
+    var exit_code = 0
+    for at, section in sections {
+      answers = group.answers(section)
+      report_model.expect_gaps(gap_sections[at], section, answers)
+      report_model.expect_map(map_sections[at], section, answers, group.horizon())
+      if answers.any(answer => answer.in_time.is_empty()) { exit_code = 1 }
+    }
+
+    for result in [gaps, map] { expect result.exit_code == exit_code and result.stderr == "" }
   })
 }
