@@ -4,6 +4,8 @@ import time { Date, TimeOfDay }
 import zone { LocalTime, Zone }
 import ./spans { Instant, Span }
 
+part proofs/rota
+
 pub type Weekday = mon | tue | wed | thu | fri | sat | sun
 pub type ClockTime = TimeOfDay where it.ms == 0, "can't have a fraction of a second"
 
@@ -22,9 +24,25 @@ pub data Pattern {
 
 pub Pattern is Json
 
+// The first second of a date on this clock, and the first one after it.
+pub spec fn date_begins(date: Date, clock: Zone) -> Int { clock.start_of_day(date).seconds() }
+
+pub spec fn date_ends(date: Date, clock: Zone) -> Int {
+  if date.plus_days(1) is some(next) {
+    date_begins(next, clock)
+  } else {
+    date_begins(date, clock) + 86_400
+  }
+}
+
 // The time from the start of one date to the end of another. Returns none if there is none, as for
 // a date that the zone skipped.
 pub fn whole_days(from: Date, through: Date, clock: Zone) -> Span? {
+  claim match result {
+    some(days) => days.from == date_begins(from, clock) and days.until == date_ends(through, clock)
+    none => date_ends(through, clock) <= date_begins(from, clock)
+  }
+
   spans.between(clock.start_of_day(from).seconds(), end_of_day(through, clock))
 }
 
@@ -33,31 +51,133 @@ fn end_of_day(date: Date, clock: Zone) -> Instant {
   clock.start_of_day(next).seconds()
 }
 
-const last_date = Date { year: 9999, month: 12, day: 31 }
+const last_second = LocalTime {
+  date: Date { year: 9999, month: 12, day: 31 },
+  time: TimeOfDay { hour: 23, minute: 59, second: 59, ms: 0 },
+}
+
+pub type Showing = first | last
+
+// The first or the last second at which the clock shows this time, or else when it jumps over it.
+pub spec fn comes_at(local: LocalTime, showing: Showing, clock: Zone) -> Int {
+  match clock.to_moment(local) {
+    :unique(only) => only.seconds()
+    :ambiguous(first, last) => if showing is :first { first.seconds() } else { last.seconds() }
+    :skipped(before, after) =>
+      min((clock.next_change(before) else after).seconds(), after.seconds())
+  }
+}
+
+// Ties `comes_at` to what the clock shows. The zone library promises that for the years 1 to 9998.
+pub proof fn comes_when_shown(local: LocalTime, clock: Zone, shown: Moment, showing: Showing) {
+  require 0 < local.date.year < 9999 and clock.shows(shown, local)
+  claim comes_at(local, :first, clock) <= shown.seconds() <= comes_at(local, :last, clock)
+  claim any at: Moment {
+    clock.shows(at, local) and at.seconds() == comes_at(local, showing, clock)
+  }
+}
+
+// The rule for a pattern: is `shift` the whole of one that it starts on this date?
+pub spec fn Pattern.has_shift(self, date: Date, shift: Span, clock: Zone) -> Bool {
+  days_later = if @ends_days_later is some(given) {
+    Int(given)
+  } else if @end <= @start {
+    1
+  } else {
+    0
+  }
+
+  @from.day_number() <= date.day_number() <= @through.day_number()
+    and (if @days is some(days) {
+      any day in days { Int(day) + 1 == date.weekday() }
+    } else {
+      true
+    })
+    and not @except.has(date)
+    and shift.from == comes_at(LocalTime { date, time: @start }, :last, clock)
+    and shift.until == match date.plus_days(days_later) {
+      some(end_date) => comes_at(LocalTime { date: end_date, time: @end }, :first, clock)
+      none => comes_at(last_second, :first, clock) + 1
+    }
+}
+
+// No real clock is a day from UTC, but a Zone's may be just over a week from it.
+const max_offset_days = 8
 
 // Lists the shifts that overlap `wanted`, and cuts them off at its end.
 pub fn Pattern.shifts(self, clock: Zone, wanted: Span) -> List<Span> {
-  nights: Int = @ends_days_later else if @start < @end { 0 } else { 1 }
+  // No shift is made up, and none is lost.
+  claim every shift in result {
+    any date: Date {
+      any whole: Span {
+        @has_shift(date, whole, clock) and is_cut(shift, whole, wanted)
+      }
+    }
+  }
 
-  // A local date is never more than a day from the date in UTC.
-  first = max(@from.day_number(), utc_day(wanted.from) - nights - 1)
-  last = min(@through.day_number(), utc_day(wanted.until) + 1)
+  claim every date: Date {
+    every whole: Span {
+      if @has_shift(date, whole, clock) and whole.overlaps(wanted) {
+        any shift in result { is_cut(shift, whole, wanted) }
+      }
+    }
+  }
+
+  first = max(@from.day_number(), utc_day(wanted.from) - @nights() - max_offset_days)
+  last = min(@through.day_number(), utc_day(wanted.until) + max_offset_days)
+  prove every date: Date {
+    every whole: Span {
+      if @has_shift(date, whole, clock) and whole.overlaps(wanted) {
+        first <= date.day_number() <= last
+      }
+    }
+  } by {
+    shift_is_near_its_date(self, date, whole, clock)
+  }
+
   var shifts = List<Span>()
-  for day in first..=last {
-    date = Date.from_day_number(day)
-    if not @starts_on(date) { continue }
-    from = instants_of(LocalTime { date, time: @start }, clock).latest
-    until = match date.plus_days(nights) {
-      some(end_date) => instants_of(LocalTime { date: end_date, time: @end }, clock).earliest
-      none => end_of_day(last_date, clock)
+  for day in first..last + 1 {
+    invariant every date: Date {
+      every whole: Span {
+        if first <= date.day_number() < day
+            and @has_shift(date, whole, clock)
+            and whole.overlaps(wanted) {
+          any shift in shifts { is_cut(shift, whole, wanted) }
+        }
+      }
     }
 
-    if until > wanted.from and spans.between(from, min(until, wanted.until)) is some(shift) {
-      shifts.push(shift)
+    whole = @shift_on(Date.from_day_number(day), clock) else continue
+    if whole.overlaps(wanted) {
+      shifts.push(Span { from: whole.from, until: min(whole.until, wanted.until) })
     }
   }
 
   shifts
+}
+
+pub spec fn is_cut(shift: Span, whole: Span, wanted: Span) -> Bool {
+  shift.from == whole.from
+    and shift.until == min(whole.until, wanted.until)
+    and wanted.from < shift.until
+}
+
+fn Pattern.nights(self) -> Int {
+  @ends_days_later else if @start < @end { 0 } else { 1 }
+}
+
+fn Pattern.shift_on(self, date: Date, clock: Zone) -> Span? {
+  proved require @from.day_number() <= date.day_number() <= @through.day_number()
+  claim every shift: Span { @has_shift(date, shift, clock) == (result == shift) }
+
+  if not @starts_on(date) { return none }
+  from = instants_of(LocalTime { date, time: @start }, clock).latest
+  until = match date.plus_days(@nights()) {
+    some(end_date) => instants_of(LocalTime { date: end_date, time: @end }, clock).earliest
+    none => instants_of(last_second, clock).earliest + 1
+  }
+
+  spans.between(from, until)
 }
 
 fn Pattern.starts_on(self, date: Date) -> Bool {
@@ -71,11 +191,15 @@ data Instants { earliest: Instant, latest: Instant }
 // When the clocks go back, a time comes twice, and a shift takes whichever makes it shorter. A time
 // that the clocks skip comes at the moment that they jump.
 fn instants_of(local: LocalTime, clock: Zone) -> Instants {
+  claim result.earliest == comes_at(local, :first, clock)
+  claim result.latest == comes_at(local, :last, clock)
+
   (earliest, latest) = match clock.to_moment(local) {
     :unique(moment) => (moment, moment)
     :ambiguous(earlier, later) => (earlier, later)
-    :skipped(before, _) => {
+    :skipped(before, after) => {
       jump = clock.next_change(before) else panic("a skipped time has a jump")
+      if jump > after { panic("the jump is no later than the skipped time") }
       (jump, jump)
     }
   }

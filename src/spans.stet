@@ -22,6 +22,14 @@ pub fn Span.has(self, time: Instant) -> Bool {
   @from <= time < @until
 }
 
+pub fn Span.overlaps(self, other: Span) -> Bool {
+  claim result == any second: Instant { @has(second) and other.has(second) }
+
+  spec later = max(@from, other.from)
+  prove if @from < other.until and other.from < @until { @has(later) and other.has(later) }
+  @from < other.until and other.from < @until
+}
+
 pub fn Span.seconds(self) -> Int { @until - @from }
 
 pub spec fn is_in_any(spans: [Span], time: Int) -> Bool {
