@@ -10,6 +10,8 @@ import ./rota { Pattern }
 import ./spans { Instant, Span }
 import ./verdicts { Role, Timing }
 
+part plan_meaning
+
 // The period runs from midnight to midnight on each site's own clock.
 pub data Site { name: Text, clock: Zone, period: Span, scans: List<Scan> }
 
@@ -59,22 +61,33 @@ data BackupEntry { duty: Flat<DutyEntry>, call_out_minutes: u32 }
 // An unknown field is refused, since a misspelled limit on a shift would make up cover.
 pub fn parse(source: Str) -> Plan {
   file = json.decode_strict<PlanFile>(source) catch e { fail Invalid { message: "{e}" } }
+  file.plan()
+}
 
-  check_distinct("sites", file.sites.map(site => site.name))
-  check_distinct("scans", file.scans.map(scan => scan.name))
-  check_distinct("readers", file.readers.map(reader => reader.name))
-  for scan in file.scans {
+fn PlanFile.plan(self) -> Plan {
+  claim if succeeds { @describes(result) }
+  claim if succeeds {
+    are_distinct(@sites.map(site => site.name))
+      and are_distinct(@readers.map(reader => reader.name))
+  }
+
+  check_distinct("sites", @sites.map(site => site.name))
+  check_distinct("scans", @scans.map(scan => scan.name))
+  check_distinct("readers", @readers.map(reader => reader.name))
+  for scan in @scans {
     check_distinct("urgencies of {scan.name}", scan.urgencies.map(urgency => urgency.name))
   }
 
-  sites = file.sites.map(site => file.site(site))
-  wanted = time_that_matters(sites, file.look_ahead_days)
-  readers = file.readers.map(reader => file.reader(reader, sites, wanted))
+  sites = @sites.map(site => @site(site))
+  wanted = time_that_matters(sites, @look_ahead_days)
+  readers = @readers.map(reader => @reader(reader, sites, wanted))
   Plan { sites, readers, horizon: wanted.until }
 }
 
 // One person who was entered twice would pass for two readers, so spelling is compared loosely.
 fn check_distinct(what: Str, names: [Text]) {
+  claim if succeeds { are_distinct(names) }
+
   var seen = Set<Text>()
   for name in names {
     if not seen.add(unicode.name_key(name)) {
@@ -88,6 +101,8 @@ fn unknown(owner: Str, what: Str, name: Str) -> Invalid {
 }
 
 fn PlanFile.site(self, entry: SiteEntry) -> Site {
+  claim if succeeds { entry.describes(result, @period, @scans) }
+
   clock = tzdata.load(entry.zone) else fail unknown(entry.name, "time zone", entry.zone)
   period = rota.whole_days(@period.from, @period.through, clock)
     else fail Invalid { message: "{entry.name}: its calendar skips the whole period" }
@@ -95,24 +110,24 @@ fn PlanFile.site(self, entry: SiteEntry) -> Site {
     if not @scans.any(scan => scan.name == kind) { fail unknown(entry.name, "scan", kind) }
   }
 
-  var scans = List<Scan>()
-  for scan in @scans {
-    if entry.scans is some(kinds) and not kinds.has(scan.name) { continue }
-    for urgency in scan.urgencies {
-      scans.push(Scan {
-        site: entry.name,
-        kind: scan.name,
-        urgency: urgency.name,
-        specialty: scan.specialty,
-        timing: Timing {
-          reading: seconds(urgency.reading_minutes),
-          target: seconds(urgency.target_minutes),
-        },
-      })
-    }
-  }
-
+  scans = @scans.flat_map(kind => entry.scans_of(kind))
   Site { name: entry.name, clock, period, scans }
+}
+
+fn SiteEntry.scans_of(self, kind: ScanEntry) -> List<Scan> {
+  claim every scan: Scan { result.has(scan) == @does(scan, kind) }
+
+  if @scans is some(kinds) and not kinds.has(kind.name) { return [] }
+  kind.urgencies.map(urgency => Scan {
+    site: @name,
+    kind: kind.name,
+    urgency: urgency.name,
+    specialty: kind.specialty,
+    timing: Timing {
+      reading: seconds(urgency.reading_minutes),
+      target: seconds(urgency.target_minutes),
+    },
+  })
 }
 
 fn seconds(minutes: u32) -> spans.Seconds { Int(minutes) * 60 }
@@ -120,6 +135,7 @@ fn seconds(minutes: u32) -> spans.Seconds { Int(minutes) * 60 }
 // From the first arrival to the last target, and then the look-ahead.
 fn time_that_matters(sites: [Site], look_ahead_days: u32) -> Span {
   require not sites.is_empty()
+  claim if succeeds { spans_all_targets(result, sites) }
 
   var from = sites[0].period.from, last_target: Int = sites[0].period.until
   for site in sites {
@@ -141,29 +157,39 @@ fn time_that_matters(sites: [Site], look_ahead_days: u32) -> Span {
 }
 
 fn PlanFile.reader(self, entry: ReaderEntry, sites: [Site], wanted: Span) -> Reader {
+  claim if succeeds { entry.describes(result, sites, wanted) }
+
   clock = tzdata.load(entry.zone) else fail unknown(entry.name, "time zone", entry.zone)
+  approvals = entry.dated_approvals(sites)
+  for shift in entry.shifts { @check_limits(entry.name, shift) }
+  for backup in entry.backup { @check_limits(entry.name, backup.duty.value) }
+
+  duties = entry.duties(clock, wanted)
+  Reader { name: entry.name, specialties: entry.specialties, approvals, duties }
+}
+
+fn ReaderEntry.dated_approvals(self, sites: [Site]) -> List<Approval> {
+  claim if succeeds { approve_alike(@approvals, result, sites) }
+
   var approvals = List<Approval>()
-  for approval in entry.approvals {
+  for at, approval in @approvals {
+    invariant approve_alike(@approvals[..at], approvals, sites)
+
     site = sites.first_where(site => site.name == approval.site)
-      else fail unknown(entry.name, "site", approval.site)
+      else fail unknown(@name, "site", approval.site)
     dates = approval.dates.value
     if rota.whole_days(dates.from, dates.through, site.clock) is some(valid) {
       approvals.push(Approval { site: site.name, valid })
     }
   }
 
-  var duties = List<Duty>()
-  for shift in entry.shifts {
-    @check_limits(entry.name, shift)
-    duties.push(shift.duty(:shift, clock, wanted))
-  }
+  approvals
+}
 
-  for backup in entry.backup {
-    @check_limits(entry.name, backup.duty.value)
-    duties.push(backup.duty.value.duty(:backup(seconds(backup.call_out_minutes)), clock, wanted))
-  }
-
-  Reader { name: entry.name, specialties: entry.specialties, approvals, duties }
+fn ReaderEntry.duties(self, clock: Zone, wanted: Span) -> List<Duty> {
+  @shifts.map(shift => shift.duty(:shift, clock, wanted)) + @backup.map(
+    backup => backup.duty.value.duty(:backup(seconds(backup.call_out_minutes)), clock, wanted)
+  )
 }
 
 fn PlanFile.check_limits(self, reader: Str, duty: DutyEntry) {
@@ -179,5 +205,17 @@ fn PlanFile.check_limits(self, reader: Str, duty: DutyEntry) {
 }
 
 fn DutyEntry.duty(self, role: Role, clock: Zone, wanted: Span) -> Duty {
+  claim every scan: Scan {
+    every arrival: Instant {
+      every start: Int {
+        if wanted.from <= arrival {
+          result.fits(scan, arrival, start)
+            == (@fits(role, clock, scan, arrival, start)
+              and start + scan.timing.reading <= wanted.until)
+        }
+      }
+    }
+  }
+
   Duty { role, shifts: @pattern.value.shifts(clock, wanted), sites: @sites, urgencies: @urgencies }
 }

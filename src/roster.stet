@@ -39,15 +39,16 @@ pub spec fn fits_shift(shift: Span, role: Role, scan: Scan, arrival: Int, start:
   start >= max(arrival, shift.from) + wait and start + scan.timing.reading <= shift.until
 }
 
+pub spec fn Duty.fits(self, scan: Scan, arrival: Int, start: Int) -> Bool {
+  @includes(scan) and any shift in @shifts { fits_shift(shift, @role, scan, arrival, start) }
+}
+
 // The rule for a reading: may this reader begin at `start`, on a scan that came at `arrival`?
 pub spec fn Reader.may_read(self, scan: Scan, arrival: Int, start: Int) -> Bool {
   opaque
   @specialties.has(scan.specialty)
     and (every time in start..start + scan.timing.reading { @is_approved(scan.site, time) })
-    and any duty in @duties {
-      duty.includes(scan)
-        and any shift in duty.shifts { fits_shift(shift, duty.role, scan, arrival, start) }
-    }
+    and any duty in @duties { duty.fits(scan, arrival, start) }
 }
 
 // Every reading that the window offers is one that the rule allows.

@@ -1,0 +1,127 @@
+// What a plan file means, in README.md's terms. The claims in plan.stet tie a Plan to this.
+part of plan
+
+spec fn are_distinct(names: [Text]) -> Bool {
+  every i in 0..names.size {
+    every j in 0..i { names[i] != names[j] }
+  }
+}
+
+spec fn ScanEntry.describes(self, scan: Scan) -> Bool {
+  scan.kind == @name and scan.specialty == @specialty and any urgency in @urgencies {
+    scan.urgency == urgency.name
+      and scan.timing.reading == urgency.reading_minutes * 60
+      and scan.timing.target == urgency.target_minutes * 60
+  }
+}
+
+spec fn is_within(limit: List<Text>?, name: Str) -> Bool {
+  if limit is some(names) { names.has(name) } else { true }
+}
+
+spec fn SiteEntry.does(self, scan: Scan, kind: ScanEntry) -> Bool {
+  scan.site == @name and is_within(@scans, scan.kind) and kind.describes(scan)
+}
+
+spec fn SiteEntry.describes(self, site: Site, period: Dates, kinds: [ScanEntry]) -> Bool {
+  opaque
+  site.name == @name
+    and tzdata.load(@zone) is some(clock)
+    and identical(site.clock, clock)
+    and site.period.from == rota.date_begins(period.from, clock)
+    and site.period.until == rota.date_ends(period.through, clock)
+    and every scan: Scan {
+      site.scans.has(scan) == any kind in kinds { @does(scan, kind) }
+    }
+}
+
+// An approval's dates are on the clock of the site that it names.
+spec fn ApprovalEntry.holds_at(self, instant: Int, sites: [Site]) -> Bool {
+  sites.first_where(site => site.name == @site) is some(site)
+    and rota.date_begins(@dates.value.from, site.clock) <= instant
+    and instant < rota.date_ends(@dates.value.through, site.clock)
+}
+
+spec fn is_approved(entries: [ApprovalEntry], site: Str, instant: Int, sites: [Site]) -> Bool {
+  any entry in entries { entry.site == site and entry.holds_at(instant, sites) }
+}
+
+spec fn approve_alike(entries: [ApprovalEntry], approvals: [Approval], sites: [Site]) -> Bool {
+  every site: Text {
+    every instant: Int {
+      is_approved(entries, site, instant, sites) == any approval in approvals {
+        approval.site == site and approval.valid.from <= instant < approval.valid.until
+      }
+    }
+  }
+}
+
+spec fn DutyEntry.fits(
+  self,
+  role: Role,
+  clock: Zone,
+  scan: Scan,
+  arrival: Int,
+  start: Int,
+) -> Bool {
+  opaque
+  is_within(@sites, scan.site) and is_within(@urgencies, scan.urgency) and any date: Date {
+    any shift: Span {
+      @pattern.value.has_shift(date, shift, clock)
+        and roster.fits_shift(shift, role, scan, arrival, start)
+    }
+  }
+}
+
+// The rule for a reading, as the planner wrote it. It knows nothing of the period or the
+// look-ahead.
+spec fn ReaderEntry.may_read(self, sites: [Site], scan: Scan, arrival: Int, start: Int) -> Bool {
+  opaque
+  clock = tzdata.load(@zone) else return false
+  is_on_shift = any shift in @shifts { shift.fits(:shift, clock, scan, arrival, start) }
+  is_on_call = any backup in @backup {
+    backup.duty.value.fits(:backup(backup.call_out_minutes * 60), clock, scan, arrival, start)
+  }
+
+  @specialties.has(scan.specialty)
+    and (is_on_shift or is_on_call)
+    and every instant in start..start + scan.timing.reading {
+      is_approved(@approvals, scan.site, instant, sites)
+    }
+}
+
+// Inside `wanted`, the reader may do just those readings that the entry allows.
+spec fn ReaderEntry.describes(self, reader: Reader, sites: [Site], wanted: Span) -> Bool {
+  reader.name == @name and every scan: Scan {
+    every arrival: Instant {
+      every start: Int {
+        if wanted.from <= arrival {
+          reader.may_read(scan, arrival, start)
+            == (@may_read(sites, scan, arrival, start)
+              and start + scan.timing.reading <= wanted.until)
+        }
+      }
+    }
+  }
+}
+
+// Whether `wanted` has every arrival at every site, and the target of each.
+spec fn spans_all_targets(wanted: Span, sites: [Site]) -> Bool {
+  every site in sites {
+    wanted.from <= site.period.from
+      and every scan in site.scans { site.period.until + scan.timing.target <= wanted.until }
+  }
+}
+
+spec fn PlanFile.describes(self, plan: Plan) -> Bool {
+  plan.sites.size == @sites.size
+    and plan.readers.size == @readers.size
+    and (every i in 0..@sites.size { @sites[i].describes(plan.sites[i], @period, @scans) })
+    and any wanted: Span {
+      wanted.until == plan.horizon
+        and spans_all_targets(wanted, plan.sites)
+        and every id in 0..@readers.size {
+          @readers[id].describes(plan.readers[id], plan.sites, wanted)
+        }
+    }
+}
