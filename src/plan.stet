@@ -5,10 +5,11 @@ import time { Date }
 import tzdata
 import unicode
 import zone { Zone }
+import ./coverage
 import ./roster { Approval, Duty, Reader, Scan }
 import ./rota { Pattern }
 import ./spans { Instant, Span }
-import ./verdicts { Role, Timing }
+import ./verdicts { Cover, Role, Timing }
 
 part plan_meaning
 
@@ -60,12 +61,22 @@ data BackupEntry { duty: Flat<DutyEntry>, call_out_minutes: u32 }
 
 // An unknown field is refused, since a misspelled limit on a shift would make up cover.
 pub fn parse(source: Str) -> Plan {
+  claim if succeeds {
+    json.decode_strict<PlanFile>(source) returns written
+      and written.plan() returns made
+      and identical(made, result)
+  }
+
   file = json.decode_strict<PlanFile>(source) catch e { fail Invalid { message: "{e}" } }
   file.plan()
 }
 
 fn PlanFile.plan(self) -> Plan {
   claim if succeeds { @describes(result) }
+  claim if succeeds {
+    sites_of(@sites, @period, @scans) returns listed and identical(listed, result.sites)
+  }
+
   claim if succeeds {
     are_distinct(@sites.map(site => site.name))
       and are_distinct(@readers.map(reader => reader.name))
@@ -78,7 +89,7 @@ fn PlanFile.plan(self) -> Plan {
     check_distinct("urgencies of {scan.name}", scan.urgencies.map(urgency => urgency.name))
   }
 
-  sites = @sites.map(site => @site(site))
+  sites = sites_of(@sites, @period, @scans)
   wanted = time_that_matters(sites, @look_ahead_days)
   readers = @readers.map(reader => @reader(reader, sites, wanted))
   Plan { sites, readers, horizon: wanted.until }
@@ -100,18 +111,22 @@ fn unknown(owner: Str, what: Str, name: Str) -> Invalid {
   Invalid { message: "{owner}: no {what} is named \"{name}\"" }
 }
 
-fn PlanFile.site(self, entry: SiteEntry) -> Site {
-  claim if succeeds { entry.describes(result, @period, @scans) }
+fn sites_of(entries: [SiteEntry], dates: Dates, kinds: [ScanEntry]) -> List<Site> {
+  entries.map(entry => entry.site(dates, kinds))
+}
 
-  clock = tzdata.load(entry.zone) else fail unknown(entry.name, "time zone", entry.zone)
-  period = rota.whole_days(@period.from, @period.through, clock)
-    else fail Invalid { message: "{entry.name}: its calendar skips the whole period" }
-  for kind in entry.scans else [] {
-    if not @scans.any(scan => scan.name == kind) { fail unknown(entry.name, "scan", kind) }
+fn SiteEntry.site(self, dates: Dates, kinds: [ScanEntry]) -> Site {
+  claim if succeeds { @describes(result, dates, kinds) }
+
+  clock = tzdata.load(@zone) else fail unknown(@name, "time zone", @zone)
+  period = rota.whole_days(dates.from, dates.through, clock)
+    else fail Invalid { message: "{@name}: its calendar skips the whole period" }
+  for name in @scans else [] {
+    if not kinds.any(kind => kind.name == name) { fail unknown(@name, "scan", name) }
   }
 
-  scans = @scans.flat_map(kind => entry.scans_of(kind))
-  Site { name: entry.name, clock, period, scans }
+  scans = kinds.flat_map(kind => @scans_of(kind))
+  Site { name: @name, clock, period, scans }
 }
 
 fn SiteEntry.scans_of(self, kind: ScanEntry) -> List<Scan> {

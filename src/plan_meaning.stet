@@ -125,3 +125,54 @@ spec fn PlanFile.describes(self, plan: Plan) -> Bool {
         }
     }
 }
+
+// The analysis counts a reader for an arrival just when the file lets them meet its target.
+pub proof fn counts_as_written(
+  file: PlanFile,
+  plan: Plan,
+  at: Size,
+  scan: Scan,
+  arrival: Instant,
+  id: Size,
+) {
+  require file.describes(plan) and plan.judges(at, scan, arrival)
+  claim coverage.meets_target(plan.readers, id, scan, arrival)
+    == (id < file.readers.size and any start: Int {
+      file.readers[id].may_read(plan.sites, scan, arrival, start)
+        and start + scan.timing.reading <= arrival + scan.timing.target
+    })
+}
+
+// Whether the site at this position does the scan, and has the arrival in its period.
+spec fn Plan.judges(self, at: Size, scan: Scan, arrival: Instant) -> Bool {
+  at < @sites.size and @sites[at].scans.has(scan) and @sites[at].period.has(arrival)
+}
+
+// Two files that differ only in their look-ahead give every arrival the same cover.
+pub proof fn look_ahead_keeps_cover(
+  file: PlanFile,
+  look_ahead_days: u32,
+  one: Plan,
+  other: Plan,
+  at: Size,
+  scan: Scan,
+  arrival: Instant,
+) {
+  require file.plan() returns made and identical(made, one)
+  require PlanFile { ..file, look_ahead_days }.plan() returns remade and identical(remade, other)
+  require one.judges(at, scan, arrival)
+  claim identical(one.sites, other.sites)
+  claim every cover: Cover {
+    coverage.counts_readers(cover, one.readers, scan, arrival)
+      == coverage.counts_readers(cover, other.readers, scan, arrival)
+  }
+
+  prove identical(one.sites, other.sites)
+  prove every id: Size {
+    coverage.meets_target(one.readers, id, scan, arrival)
+      == coverage.meets_target(other.readers, id, scan, arrival)
+  } by {
+    counts_as_written(file, one, at, scan, arrival, id)
+    counts_as_written(PlanFile { ..file, look_ahead_days }, other, at, scan, arrival, id)
+  }
+}
