@@ -66,6 +66,14 @@ pub spec fn counts_readers(cover: Cover, readers: [Reader], scan: Scan, arrival:
   }
 }
 
+// Whether the period has an arrival whose target nobody could meet.
+pub spec fn has_gap(readers: [Reader], scan: Scan, period: Span) -> Bool {
+  opaque
+  any arrival: Instant {
+    period.has(arrival) and counts_readers(:uncovered, readers, scan, arrival)
+  }
+}
+
 // Judges every arrival in the period. Shifts after the period count too, since a scan can wait.
 pub fn analyze(readers: [Reader], scan: Scan, period: Span) -> Coverage {
   claim result.scan == scan and result.period == period
@@ -84,6 +92,9 @@ pub fn analyze(readers: [Reader], scan: Scan, period: Span) -> Coverage {
     }
   }
 
+  claim has_gap(readers, scan, period)
+    == any stretch in result.stretches { stretch.cover is :uncovered }
+
   windows = roster.windows_for(readers, scan)
   pieces = timeline.map_arrivals(windows, scan.timing, period)
   prove every piece in pieces {
@@ -98,6 +109,7 @@ pub fn analyze(readers: [Reader], scan: Scan, period: Span) -> Coverage {
   }
 
   stretches = join_by_cover(pieces, period)
+  proof gaps_are_uncovered_stretches(stretches, readers, scan, period)
   Coverage { scan, period, pieces, stretches }
 }
 
@@ -144,7 +156,20 @@ pub fn Coverage.at(self, arrival: Instant) -> Verdict? {
 // How many seconds of the period have each kind of cover.
 pub data Totals { covered: Int, fragile: Int, uncovered: Int }
 
+pub spec fn Totals.adds_up(self, stretches: [Stretch]) -> Bool {
+  @covered == seconds_in(stretches.filter(stretch => stretch.cover is :covered))
+    and @fragile == seconds_in(stretches.filter(stretch => stretch.cover is :fragile(_)))
+    and @uncovered == seconds_in(stretches.filter(stretch => stretch.cover is :uncovered))
+}
+
+pub spec fn seconds_in(stretches: [Stretch]) -> Int {
+  stretches.sum(stretch => stretch.arrivals.until - stretch.arrivals.from)
+}
+
 pub fn Coverage.totals(self) -> Totals {
+  claim result.adds_up(@stretches)
+  claim (result.uncovered > 0) == any stretch in @stretches { stretch.cover is :uncovered }
+
   var totals = Totals { covered: 0, fragile: 0, uncovered: 0 }
   for stretch in @stretches {
     match stretch.cover {

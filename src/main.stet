@@ -2,8 +2,8 @@
 import cli
 import io
 import system
-import ./coverage
-import ./plan { Plan }
+import ./coverage { Coverage }
+import ./plan { Plan, Site }
 import ./report
 import ./roster { Scan }
 
@@ -58,7 +58,35 @@ fn run(command: Command) -> Outcome {
     :gaps(named, given) | :map(named, given) => (named, given)
   }
 
-  group = read_plan(file)
+  print_reports(read_plan(file), options, command)
+}
+
+spec fn Options.finds_gap(self, scans: [Scan], site: Site, group: Plan) -> Bool {
+  any scan in scans {
+    @selects(scan) and coverage.has_gap(group.readers, scan, site.period)
+  }
+}
+
+spec fn is_site_of(found: Coverage, site: Site, group: Plan) -> Bool {
+  site.scans.has(found.scan)
+    and site.period == found.period
+    and any listed in group.sites { identical(listed, site) }
+}
+
+fn print_reports(group: Plan, options: Options, command: Command) -> Outcome {
+  // No gap in a chosen scan can hide behind the exit code, and none is made up.
+  claim if succeeds {
+    if any site in group.sites { options.finds_gap(site.scans, site, group) } {
+      result is :uncovered
+    } else {
+      result is :in_time
+    }
+  }
+
+  // A report takes its clock from the site that it's given.
+  claim before report.gaps(found, site, _) { is_site_of(found, site, group) }
+  claim before report.map(found, site, _) { is_site_of(found, site, group) }
+
   var outcome = Outcome.in_time, has_printed = false
   for site in group.sites {
     for scan in site.scans {
@@ -81,6 +109,9 @@ fn run(command: Command) -> Outcome {
 }
 
 fn main() -> u8 {
+  claim if print_reports returned :in_time { result == 0 }
+  claim if print_reports returned :uncovered { result == 1 }
+
   command = cli.read<Command>("cover") catch e { return cli.report(e) }
   outcome = run(command) catch stop {
     return io.report(stop.outcome.exit_code, "cover: {system.unquoted_line(stop.message)}")

@@ -41,3 +41,31 @@ proof fn windows_stand_for_readers(
       == verdicts.has_timely_window(id, windows, scan.timing, arrival)
   }
 }
+
+proof fn gaps_are_uncovered_stretches(
+  stretches: [Stretch],
+  readers: [Reader],
+  scan: Scan,
+  period: Span,
+) {
+  require divides(stretches, period.from, period.until)
+  require every stretch in stretches {
+    every arrival: Instant {
+      if stretch.arrivals.has(arrival) { counts_readers(stretch.cover, readers, scan, arrival) }
+    }
+  }
+
+  claim has_gap(readers, scan, period) == any stretch in stretches { stretch.cover is :uncovered }
+
+  prove every stretch in stretches {
+    stretch.arrivals.has(stretch.arrivals.from) and period.has(stretch.arrivals.from)
+  }
+
+  prove every arrival: Instant {
+    if period.has(arrival) {
+      any stretch in stretches { stretch.arrivals.has(arrival) }
+    }
+  }
+
+  unfold has_gap(readers, scan, period)
+}
