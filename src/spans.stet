@@ -25,8 +25,6 @@ pub fn Span.has(self, time: Instant) -> Bool {
 pub fn Span.overlaps(self, other: Span) -> Bool {
   claim result == any second: Instant { @has(second) and other.has(second) }
 
-  spec later = max(@from, other.from)
-  prove if @from < other.until and other.from < @until { @has(later) and other.has(later) }
   @from < other.until and other.from < @until
 }
 

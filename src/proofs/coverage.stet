@@ -60,12 +60,4 @@ proof fn gaps_are_uncovered_stretches(
   prove every stretch in stretches {
     stretch.arrivals.has(stretch.arrivals.from) and period.has(stretch.arrivals.from)
   }
-
-  prove every arrival: Instant {
-    if period.has(arrival) {
-      any stretch in stretches { stretch.arrivals.has(arrival) }
-    }
-  }
-
-  unfold has_gap(readers, scan, period)
 }

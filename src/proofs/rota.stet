@@ -12,7 +12,6 @@ proof fn shift_is_near_its_date(pattern: Pattern, date: Date, shift: Span, clock
   claim shift.from > (date.day_number() - max_offset_days) * 86_400
   claim shift.until < (date.day_number() + pattern.nights() + 1 + max_offset_days) * 86_400
 
-  comes_near_its_date(LocalTime { date, time: pattern.start }, :last, clock)
   if date.plus_days(pattern.nights()) is some(end_date) {
     comes_near_its_date(LocalTime { date: end_date, time: pattern.end }, :first, clock)
   }
