@@ -43,6 +43,14 @@ pub fn whole_days(from: Date, through: Date, clock: Zone) -> Span? {
     none => date_ends(through, clock) <= date_begins(from, clock)
   }
 
+  // An approval never outlasts its last date, and never misses the start of its first.
+  claim if result is some(days) and 0 < from.year < 9998 and 0 < through.year < 9998 {
+    every at: Moment {
+      (if at.seconds() < days.until { not clock.to_local(at).date.is_after(through) })
+        and (if at.seconds() < days.from { clock.to_local(at).date.is_before(from) })
+    }
+  }
+
   spans.between(clock.start_of_day(from).seconds(), end_of_day(through, clock))
 }
 
