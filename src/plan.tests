@@ -64,6 +64,14 @@ test "a period that runs off the calendar is refused" {
     .ends_with("the years 0 to 9999")
 }
 
+test "a period may come within a day of the calendar's ends" {
+  expect refusal("2027-03-12", "0000-01-02") == "accepted"
+
+  // The longest target and the look-ahead add 15 days.
+  expect refusal("2027-03-15", "9999-12-14") == "accepted"
+  expect refusal("2027-03-15", "9999-12-15").ends_with("the years 0 to 9999")
+}
+
 test "a period that a site's calendar skips is refused" {
   one_day = example.replace("2027-03-12", "2011-12-30").replace("2027-03-15", "2011-12-30")
   expect parse(one_day.replace("America/Chicago", "Pacific/Apia")) fails Invalid {
@@ -78,6 +86,16 @@ test "a name that refers to nothing is refused" {
   expect refusal(`"18:00"`, `"18:00", "sites": ["Hill"]`) == `Ana Ruiz: no site is named "Hill"`
   expect refusal("Europe/London", "London") == `Cleo Shah: no time zone is named "London"`
   expect refusal("America/Chicago", "Chicago") == `Lakeside: no time zone is named "Chicago"`
+}
+
+test "a name has to match exactly" {
+  expect refusal(`"site": "Harbor"`, `"site": "harbor"`) == `Ana Ruiz: no site is named "harbor"`
+  expect refusal(`["stat"]`, `["stat "]`) == `Cleo Shah: no urgency is named "stat "`
+}
+
+test "a limit can't be undone by giving its field again" {
+  expect refusal(`"18:00"`, `"18:00", "sites": ["Lakeside"], "sites": null`)
+    == `"readers[0].shifts[0].sites": appears twice`
 }
 
 test "a name that's given twice is refused" {
