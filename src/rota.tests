@@ -72,6 +72,11 @@ test "a long shift is found days after it began" {
   expect worked(weekend, "UTC", "2027-03-08", "2027-03-08") == ["03-05 17:00 to 03-08 08:00"]
 }
 
+test "a shift is found even if it began long before the margin for offsets" {
+  month = Pattern { ..daily("2027-02-01", "2027-02-01", "17:00", "08:00"), ends_days_later: 28 }
+  expect worked(month, "UTC", "2027-03-01", "2027-03-01") == ["02-01 17:00 to 03-01 08:00"]
+}
+
 test "an endless pattern gives the wanted shifts, on both sides of the date line" {
   always_on = daily("0000-01-01", "9999-12-31", "13:30", "13:30")
   expect worked(always_on, "Pacific/Kiritimati", "2027-03-08", "2027-03-08")
