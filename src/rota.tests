@@ -175,3 +175,23 @@ test "shifts and whole days follow every zone through its changes in 2027" {
     }
   }
 }
+
+// The proofs leave this out, and `instants_of` would panic if a zone had no such jump.
+test "every time that any zone skips, up to 2040, comes at its jump" {
+  utc = Zone.new_utc()
+  for name in tzdata.names() {
+    place = clock(name)
+    var at = date("2041-01-01").start_of_day()
+    while place.previous_change(at) is some(jump) {
+      was = place.offset_at(jump - 1s).seconds
+      now = place.offset_at(jump).seconds
+      at = jump
+      if now <= was { continue }
+      for offset in [was, now - 1] {
+        skipped = utc.to_local(jump + Duration.from_seconds(offset))
+        expect instants_of(skipped, place)
+          == Instants { earliest: jump.seconds(), latest: jump.seconds() }
+      }
+    }
+  }
+}
