@@ -29,10 +29,12 @@ SPEC.md leaves these open. Each has the answer that the program gives today.
 - A reading may end exactly at the end of a shift or an approval, or exactly on its target.
 - If several people would finish together, one on shift is named before a backup, and then the one
   who is listed first.
-- If a shift starts or ends at a time that the clocks show twice, it's taken to be the shorter one. A
-  time that the clocks skip comes at the moment that they jump.
-- A plan is refused if it has an unknown field, or names a site, scan, urgency or zone that doesn't
-  exist. Names and specialties have to match exactly. A specialty that nobody has is just uncovered.
+- If a shift starts or ends at a time that the clocks show twice, it's taken to be the shorter one, and
+  a shift that lies wholly in the repeated hour is left out. A time that the clocks skip comes at the
+  moment that they jump.
+- A plan is refused if it has an unknown or repeated field, or names a site, scan, urgency or zone
+  that doesn't exist. Names and specialties have to match exactly. A specialty that nobody has is
+  just uncovered.
 - Two readers, sites, scans, or urgencies of one scan, can't have names that differ only in case or
   in the spaces around them.
 - The period, with its targets and look-ahead, has to lie a day inside the years 0 to 9999.
