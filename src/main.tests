@@ -106,6 +106,20 @@ test "an unknown option is refused" with scenarios {
   })
 }
 
+test "an option that's given twice is refused" with scenarios {
+  command = each("gaps", "map")
+  (option, one, another) = each(
+    ("--site", "Harbor", "Lakeside"),
+    ("--scan", "'CT head'", "'Chest X-ray'"),
+    ("--urgency", "stat", "routine"),
+  )
+  with_tool(() => {
+    result = run_command("{command} plan {option} {one} {option} {another}")
+    expect result.exit_code == 2 and result.stdout == ""
+    expect result.stderr.contains("{option} was given twice")
+  })
+}
+
 test "a plan that can't be read is refused" with scenarios {
   with_tool(() => {
     expect run_command("gaps x") == refused(`"x": no such file or folder`)
