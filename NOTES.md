@@ -39,3 +39,4 @@ SPEC.md leaves these open. Each has the answer that the program gives today.
   in the spaces around them.
 - The period, with its targets and look-ahead, has to lie a day inside the years 0 to 9999.
 - Options that match no scan are an error, since an empty report would look like full cover.
+- An option that's given twice is an error.

@@ -112,7 +112,8 @@ fn main() -> u8 {
   claim if print_reports returned :in_time { result == 0 }
   claim if print_reports returned :uncovered { result == 1 }
 
-  command = cli.read<Command>("cover") catch e { return cli.report(e) }
+  // If an option's last value won, the gaps of its first would go unreported.
+  command = cli.read<Command>("cover", reject_repeats: true) catch e { return cli.report(e) }
   outcome = run(command) catch stop {
     return io.report(stop.outcome.exit_code, "cover: {system.unquoted_line(stop.message)}")
   }
