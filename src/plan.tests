@@ -105,6 +105,15 @@ test "a name that's given twice is refused" {
   expect refusal("routine", "stat") == `two urgencies of CT head are named "stat"`
 }
 
+test "one person can't pass for two by a space or an invisible mark" {
+  again = each("Ana  Ruiz", "Ana\u{a0}Ruiz", "Ana Ruiz\u{200e}", "\u{feff}Ana Ruiz")
+  expect refusal("Ben Okafor", again) == "two readers are named \"{again}\""
+}
+
+test "a name that shows nothing is refused" {
+  expect refusal("Ben Okafor", each("", " ", "\u{200e}")) == `"readers[1].name": can't be blank`
+}
+
 test "a misspelled or missing field is refused" {
   expect refusal(`"days"`, `"day"`).ends_with("day isn't allowed here. Did you mean days?")
   expect refusal(`, "through": "2027-03-14"`, "") == `"readers[1].approvals[0].through": is needed`
