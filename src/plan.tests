@@ -114,6 +114,46 @@ test "a name that shows nothing is refused" {
   expect refusal("Ben Okafor", each("", " ", "\u{200e}")) == `"readers[1].name": can't be blank`
 }
 
+fn char_with(edit rng: random.Rng, property: Str) -> Char {
+  ranges = unicode.property_ranges(property) else panic("a known property")
+  at = 2 * rng.below(ranges.size / 2)
+  Char.of(u32(rng.between(ranges[at], ranges[at + 1]))) else panic("a character")
+}
+
+// The same name to a person, with any case, encoding of accents, spacing and invisible marks.
+fn retyped(edit rng: random.Rng, name: Str) -> Text {
+  padded = if rng.chance(0.5) { unicode.nfd("{name} ") } else { " {name}" }
+  var typed = ""
+  for c in padded.chars {
+    if rng.chance(0.2) {
+      typed.push_char(char_with(edit rng, "Default_Ignorable_Code_Point"))
+    }
+
+    if c.is_space() {
+      for _ in 0..rng.between(1, 3) { typed.push_char(char_with(edit rng, "White_Space")) }
+    } else {
+      typed.push_char(if rng.chance(0.3) { unicode.upper_char(c) } else { c })
+    }
+  }
+
+  typed
+}
+
+test "two entries are two readers just when their names read differently" (seed: Int) {
+  var rng = random.new(seed)
+  people: List<Text> = ["Li Na", "Lina", "José Peña", "Jose Pena"]
+  one = draw.one_of(edit rng, people)
+  another = draw.one_of(edit rng, people)
+  source = example
+    .replace(`"Ana Ruiz"`, json.encode(retyped(edit rng, one)))
+    .replace(`"Cleo Shah"`, json.encode(retyped(edit rng, another)))
+  if one == another {
+    expect parse(source) fails Invalid { message } and message.starts_with("two readers are named")
+  } else {
+    expect parse(source).readers.size == 3
+  }
+}
+
 test "a misspelled or missing field is refused" {
   expect refusal(`"days"`, `"day"`).ends_with("day isn't allowed here. Did you mean days?")
   expect refusal(`, "through": "2027-03-14"`, "") == `"readers[1].approvals[0].through": is needed`
