@@ -35,8 +35,8 @@ SPEC.md leaves these open. Each has the answer that the program gives today.
 - A plan is refused if it has an unknown or repeated field, or names a site, scan, urgency or zone
   that doesn't exist. Names and specialties have to match exactly. A specialty that nobody has is
   just uncovered.
-- Two readers, sites, scans, or urgencies of one scan, can't have names that differ only in case or
-  in the spaces around them.
+- Two readers, sites, scans, or urgencies of one scan, can't have names that differ only in case, in
+  the spacing around their words, or in invisible characters. A name can't be blank or invisible.
 - The period, with its targets and look-ahead, has to lie a day inside the years 0 to 9999.
 - Options that match no scan are an error, since an empty report would look like full cover.
 - An option that's given twice is an error.

@@ -26,7 +26,7 @@ pub data Plan { sites: List<Site>, readers: List<Reader>, horizon: Instant }
 
 pub data Invalid { message: Text }
 
-type Name = Text where not it.is_blank(), "can't be blank"
+type Name = Text where not name_key(it).is_empty(), "can't be blank"
 type Names = List<Text> where not it.is_empty(), "can't be empty"
 type Minutes = u32 where it >= 1
 
@@ -101,10 +101,14 @@ fn check_distinct(what: Str, names: [Text]) {
 
   var seen = Set<Text>()
   for name in names {
-    if not seen.add(unicode.name_key(name)) {
-      fail Invalid { message: "two {what} are named \"{name}\"" }
-    }
+    if not seen.add(name_key(name)) { fail Invalid { message: "two {what} are named \"{name}\"" } }
   }
+}
+
+// A name as a person reads it, whatever its case, its spacing and its invisible characters.
+fn name_key(name: Str) -> Text {
+  visible = unicode.split_where(name, unicode.is_default_ignorable).join("")
+  unicode.name_key(unicode.words(visible).join(" "))
 }
 
 fn unknown(owner: Str, what: Str, name: Str) -> Invalid {
