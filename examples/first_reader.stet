@@ -1,17 +1,16 @@
 // Uses the library to ask who would read each kind of scan, if it arrived at one given time.
 import time
-import /src/coverage
-import /src/plan
+import cover
 
 const source: Str = embed "group.json"
 
 fn first_readers(when: Str) -> List<Text> {
   arrival = (time.parse(when) else panic("a valid time")).seconds()
-  group = plan.parse(source)
+  group = cover.parse(source)
   var lines = List<Text>()
   for site in group.sites {
     for scan in site.scans {
-      found = coverage.analyze(group.readers, scan, site.period)
+      found = cover.analyze(group.readers, scan, site.period)
       verdict = found.at(arrival) else panic("the time is in the period")
       name = if verdict.first is some(window) {
         group.readers[window.reader].name
