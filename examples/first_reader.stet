@@ -1,6 +1,6 @@
 // Uses the library to ask who would read each kind of scan, if it arrived at one given time.
-import time
 import cover
+import time
 
 const source: Str = embed "group.json"
 

@@ -1,0 +1,51 @@
+// Finds the hours when scans would have no qualified radiologist to read them in time.
+//
+// This is what other projects import. The code and its claims are in src/.
+
+pub module
+
+import ./src/coverage
+import ./src/plan
+import ./src/roster
+import ./src/spans
+import ./src/timeline
+import ./src/verdicts
+
+pub type Instant = spans.Instant
+pub type Seconds = spans.Seconds
+pub type Span = spans.Span
+
+// What a planner supplies.
+pub type Plan = plan.Plan
+pub type Site = plan.Site
+pub type Scan = roster.Scan
+pub type Timing = verdicts.Timing
+pub type Reader = roster.Reader
+pub type Approval = roster.Approval
+pub type Duty = roster.Duty
+pub type Role = verdicts.Role
+
+// What the library answers.
+pub type Coverage = coverage.Coverage
+pub type Stretch = coverage.Stretch
+pub type Totals = coverage.Totals
+pub type Piece = timeline.Piece
+pub type Verdict = verdicts.Verdict
+pub type Window = verdicts.Window
+pub type Cover = verdicts.Cover
+pub type Invalid = plan.Invalid
+
+// Reads a plan from JSON, in the form that README.md gives.
+pub fn parse(source: Str) -> Plan fails Invalid {
+  claim same as plan.parse
+
+  plan.parse(source)
+}
+
+// Judges every arrival in the period. A Plan's readers have just the shifts that its own periods
+// need, so with those, pass a site's period or a part of it.
+pub fn analyze(readers: [Reader], scan: Scan, period: Span) -> Coverage {
+  claim same as coverage.analyze
+
+  coverage.analyze(readers, scan, period)
+}
