@@ -79,6 +79,11 @@ test "a period that a site's calendar skips is refused" {
   }
 }
 
+test "a timestamp keeps the seconds of its offset" {
+  site = parse(example.replace("America/Chicago", "Africa/Monrovia")).sites[1]
+  expect site.timestamp(instant("1971-06-07T00:44:30Z")) == "1971-06-07T00:00:00-00:44:30"
+}
+
 test "a name that refers to nothing is refused" {
   expect refusal(`"site": "Lakeside"`, `"site": "Lake"`) == `Ana Ruiz: no site is named "Lake"`
   expect refusal(`["Chest X-ray"]`, `["MRI"]`) == `Lakeside: no scan is named "MRI"`
