@@ -40,3 +40,4 @@ SPEC.md leaves these open. Each has the answer that the program gives today.
 - The period, with its targets and look-ahead, has to lie a day inside the years 0 to 9999.
 - Options that match no scan are an error, since an empty report would look like full cover.
 - An option that's given twice is an error.
+- A printed offset has seconds only if the site's did, as in `-00:44:30`. None has since 1972.

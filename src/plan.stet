@@ -18,7 +18,12 @@ pub data Site { name: Text, clock: Zone, period: Span, scans: List<Scan> }
 
 // Writes a time on the site's clock. The offset tells the two halves of a repeated hour apart.
 pub fn Site.timestamp(self, instant: Instant) -> Text {
-  @clock.format("%FT%T%:z", Moment.from_seconds(instant))
+  moment = Moment.from_seconds(instant)
+  shown = @clock.format("%FT%T%:z", moment)
+
+  // %:z stops at the minutes, but some offsets had seconds too, until 1972.
+  odd_seconds = @clock.offset_at(moment).seconds.abs() % 60
+  if odd_seconds == 0 { shown } else { "{shown}:{odd_seconds.zero_pad(2)}" }
 }
 
 // Shifts are followed as far as `horizon`, which is past the target of every scan in the period.
