@@ -28,6 +28,10 @@ fn first_readers(when: Str) -> List<Text> {
 expect first_readers("2027-03-15T01:00:00-04:00")[0]
   == "Harbor, CT head, stat: Cleo Shah, uncovered"
 
+// The period has begun at Harbor, but it's still the day before at Lakeside.
+expect first_readers("2027-03-12T00:30:00-05:00")[3]
+  == "Lakeside, Chest X-ray, urgent: outside the period"
+
 fn main() {
   for line in first_readers("2027-03-15T01:00:00-04:00") { Console.print(line) }
 }
