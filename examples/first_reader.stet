@@ -4,6 +4,13 @@ import time
 
 const source: Str = embed "group.json"
 
+// Each site's period is on its own clock, so a time can be inside one and outside another.
+fn describe(found: cover.Verdict?, group: cover.Plan) -> Text {
+  verdict = found else return "outside the period"
+  name = if verdict.first is some(window) { group.readers[window.reader].name } else { "nobody" }
+  "{name}, {verdict.cover.word()}"
+}
+
 fn first_readers(when: Str) -> List<Text> {
   arrival = (time.parse(when) else panic("a valid time")).seconds()
   group = cover.parse(source)
@@ -11,14 +18,8 @@ fn first_readers(when: Str) -> List<Text> {
   for site in group.sites {
     for scan in site.scans {
       found = cover.analyze(group.readers, scan, site.period)
-      verdict = found.at(arrival) else panic("the time is in the period")
-      name = if verdict.first is some(window) {
-        group.readers[window.reader].name
-      } else {
-        "nobody"
-      }
-
-      lines.push("{site.name}, {scan.kind}, {scan.urgency}: {name}, {verdict.cover.word()}")
+      answer = describe(found.at(arrival), group)
+      lines.push("{site.name}, {scan.kind}, {scan.urgency}: {answer}")
     }
   }
 
