@@ -159,7 +159,7 @@ fn seconds(minutes: u32) -> spans.Seconds { Int(minutes) * 60 }
 // From the first arrival to the last target, and then the look-ahead.
 fn time_that_matters(sites: [Site], look_ahead_days: u32) -> Span {
   require not sites.is_empty()
-  claim if succeeds { spans_all_targets(result, sites) }
+  claim if succeeds { is_long_enough(result, sites, look_ahead_days) }
 
   var from = sites[0].period.from, last_target: Int = sites[0].period.until
   for site in sites {

@@ -105,11 +105,13 @@ spec fn ReaderEntry.describes(self, reader: Reader, sites: [Site], wanted: Span)
   }
 }
 
-// Whether `wanted` has every arrival at every site, and the target of each.
-spec fn spans_all_targets(wanted: Span, sites: [Site]) -> Bool {
+// Whether `wanted` has every arrival at every site, the target of each, and the look-ahead after
+// it.
+spec fn is_long_enough(wanted: Span, sites: [Site], look_ahead_days: Int) -> Bool {
   every site in sites {
-    wanted.from <= site.period.from
-      and every scan in site.scans { site.period.until + scan.timing.target <= wanted.until }
+    wanted.from <= site.period.from and every scan in site.scans {
+      site.period.until + scan.timing.target + look_ahead_days * 86_400 <= wanted.until
+    }
   }
 }
 
@@ -119,7 +121,7 @@ spec fn PlanFile.describes(self, plan: Plan) -> Bool {
     and (every i in 0..@sites.size { @sites[i].describes(plan.sites[i], @period, @scans) })
     and any wanted: Span {
       wanted.until == plan.horizon
-        and spans_all_targets(wanted, plan.sites)
+        and is_long_enough(wanted, plan.sites, @look_ahead_days)
         and every id in 0..@readers.size {
           @readers[id].describes(plan.readers[id], plan.sites, wanted)
         }
