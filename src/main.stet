@@ -31,7 +31,8 @@ table Outcome | exit_code: u8 {
   lost_output | 3
 }
 
-data Stop { outcome: Outcome, message: Text }
+type Stop { outcome: Outcome, message: Text }
+  claim @outcome is :bad_input | :lost_output
 
 fn bad_input(message: Str) -> Stop { Stop { outcome: :bad_input, message } }
 
@@ -73,6 +74,11 @@ spec fn is_site_of(found: Coverage, site: Site, group: Plan) -> Bool {
     and any listed in group.sites { identical(listed, site) }
 }
 
+spec fn is_reported(scan: Scan) -> Bool {
+  (any report.gaps(found) returned text { found.scan == scan and print(text) returned _ })
+    or any report.map(found) returned text { found.scan == scan and print(text) returned _ }
+}
+
 fn print_reports(group: Plan, options: Options, command: Command) -> Outcome {
   // No gap in a chosen scan can hide behind the exit code, and none is made up.
   claim if succeeds {
@@ -80,6 +86,15 @@ fn print_reports(group: Plan, options: Options, command: Command) -> Outcome {
       result is :uncovered
     } else {
       result is :in_time
+    }
+  }
+
+  // No chosen scan is left out.
+  claim if succeeds {
+    every site in group.sites {
+      every scan in site.scans {
+        if options.selects(scan) { is_reported(scan) }
+      }
     }
   }
 
@@ -111,6 +126,9 @@ fn print_reports(group: Plan, options: Options, command: Command) -> Outcome {
 fn main() -> u8 {
   claim if print_reports returned :in_time { result == 0 }
   claim if print_reports returned :uncovered { result == 1 }
+
+  // A bad plan or a lost report never passes for an answer.
+  claim if run failed { result >= 2 }
 
   // If an option's last value won, the gaps of its first would go unreported.
   command = cli.read<Command>("cover", reject_repeats: true) catch e { return cli.report(e) }
