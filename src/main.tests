@@ -89,6 +89,15 @@ test "each site's times are printed on its own clock" with scenarios {
   })
 }
 
+test "a name can't put its own lines or escapes in a report" with scenarios {
+  command = each("gaps", "map")
+  name = each("Harbor", "CT head", "stat", "Ana Ruiz")
+  with_tool(() => {
+    printed = run_command("{command} -", input: example.replace(name, `a\n\u001bz`)).stdout
+    expect printed.contains("a\u{fffd}\u{fffd}z") and not printed.contains("\u{1b}")
+  })
+}
+
 test "options choose among the sites and scans" with scenarios {
   with_tool(() => {
     expect run_command("gaps plan").stdout.count("to read") == 4

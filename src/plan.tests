@@ -2,7 +2,7 @@ import random
 import ./clock_model
 import ./coverage
 import ./draw
-import ./plan_model { Group }
+import ./plan_model { Group, Kind }
 
 const example: Str = embed "../examples/group.json"
 
@@ -39,6 +39,20 @@ test "each approval is dated by its own site's clock" {
 test "a shift keeps its limit to some sites" {
   ana = parse(example.replace(`"18:00"`, `"18:00", "sites": ["Lakeside"]`)).readers[0]
   expect ana.duties[0].sites == ["Lakeside"]
+}
+
+// This also gives `stet test --thorough` a sample to damage that has every field.
+test "a plan may use all the optional fields together" {
+  limits =
+    `"except": ["2027-03-13"], "ends_days_later": 1, "sites": ["Harbor"], "urgencies": ["stat"]`
+  source = example
+    .replace(`"18:00"`, `"07:00", ` + limits)
+    .replace(`"period"`, `"look_ahead_days": 0, "period"`)
+  expect parse(source).readers[0].duties[0].shifts.map(shift => shift.until)
+    == [
+      "12T07:00:00-05:00", "13T07:00:00-05:00", "15T07:00:00-04:00", "16T07:00:00-04:00",
+      "17T00:00:00-04:00",
+    ].map(end => instant("2027-03-{end}"))
 }
 
 test "a site keeps the shifts that end before the first site's period begins" {
@@ -199,6 +213,25 @@ test "a bad value is refused, with its place" {
   expect refusal("18:00", "18:00:00.500")
     == `"readers[0].shifts[0].end": can't have a fraction of a second`
   expect refusal(`["stat"]`, "[]") == `"readers[2].backup[0].urgencies": can't be empty`
+}
+
+test "a shift whose dates are backwards is refused" {
+  expect refusal(`"2027-12-31", "start"`, `"2026-12-31", "start"`)
+    == "\"readers[0].shifts[0]\": `through` is before `from`"
+}
+
+test "a plan with no sites or scans, or a scan with no urgencies, is refused" {
+  var rng = random.new(1)
+  group = draw.group(edit rng)
+  (emptied, reason) = each(
+    (Group { ..group, sites: [] }, "needs at least one site and one scan"),
+    (Group { ..group, scans: [] }, "needs at least one site and one scan"),
+    (
+      Group { ..group, scans: [Kind { ..group.scans[0], urgencies: [] }] },
+      "needs at least one urgency",
+    ),
+  )
+  expect parse(json.encode(emptied)) fails Invalid { message } and message.ends_with(reason)
 }
 
 test "a drawn plan's cover and first readers agree with the model" (seed: Int) {
