@@ -104,18 +104,27 @@ test "a shift that starts and ends in the repeated hour is left out" {
   expect worked(daily("2027-10-31", "2027-10-31", "01:10", "01:50"), "Europe/London").is_empty()
 }
 
-table ClockChange    | place: Str            | date: Str {
-  forward            | "America/New_York"    | "2027-03-14"
-  back               | "Europe/London"       | "2027-10-31"
-  half_hour_forward  | "Australia/Lord_Howe" | "2027-10-03"
-  half_hour_back     | "Australia/Lord_Howe" | "2027-04-04"
-  two_hours_back     | "Antarctica/Troll"    | "2027-10-31"
-  midnight_skipped   | "America/Havana"      | "2027-03-14"
-  midnight_twice     | "America/Havana"      | "2027-11-07"
-  back_from_midnight | "America/Santiago"    | "2027-04-04"
-  day_skipped        | "Pacific/Apia"        | "2011-12-30"
-  none_far_east      | "Pacific/Kiritimati"  | "2028-02-29"
-  none_far_west      | "Etc/GMT+12"          | "1969-12-31"
+table ClockChange    | place: Str            | date: Str    | jump_minutes: Int {
+  forward            | "America/New_York"    | "2027-03-14" | 60
+  back               | "Europe/London"       | "2027-10-31" | -60
+  half_hour_forward  | "Australia/Lord_Howe" | "2027-10-03" | 30
+  half_hour_back     | "Australia/Lord_Howe" | "2027-04-04" | -30
+  two_hours_back     | "Antarctica/Troll"    | "2027-10-31" | -120
+  midnight_skipped   | "America/Havana"      | "2026-03-08" | 60
+  midnight_twice     | "America/Havana"      | "2027-11-07" | -60
+  back_from_midnight | "America/Santiago"    | "2027-04-04" | -60
+  day_skipped        | "Pacific/Apia"        | "2011-12-30" | 1440
+  none_far_east      | "Pacific/Kiritimati"  | "2028-02-29" | 0
+  none_far_west      | "Etc/GMT+12"          | "1969-12-31" | 0
+}
+
+// Newer zone data can move a change, and the tests below would then pass without meeting it.
+test "each kind of change happens near its date" {
+  change = each(ClockChange.all)
+  place = clock(change.place)
+  midnight = date(change.date).start_of_day()
+  expect place.offset_at(midnight + 24h).seconds - place.offset_at(midnight - 24h).seconds
+    == change.jump_minutes * 60
 }
 
 // Draws a pattern and a wanted span around `near`, and compares them with the model.
