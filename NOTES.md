@@ -12,6 +12,17 @@ SPEC.md leaves these open. Each has the answer that the program gives today.
   overlap. It may cross from an approval into its renewal, if no day lies between them.
 - **Do specialties expire, or differ by site?** No. Only approvals have dates and sites.
 - **Do reading times differ by reader?** No. They differ by kind of scan and by urgency.
+- **Who works the hour that repeats when the clocks go back?** A shift that starts or ends in it
+  counts only for the time that's worked whichever is meant. So a handover at 01:00 leaves an hour
+  with nobody, and a shift from 01:10 to 01:50 is left out. Always taking the first showing would
+  close those gaps, but could count on someone who isn't there.
+- **Should an `except` date that cancels nothing be refused?** It's accepted, so that one list of
+  leave can go on all of a reader's patterns. But a mistyped year, or the second day of a long
+  shift, then leaves the reader counted on.
+- **Should zones such as `EST` be refused?** Every IANA name is accepted. `EST` and `MST` have no
+  summer time, so a planner who means New York or Denver is an hour out in summer.
+- **Should readers have staff numbers?** Only names tell them apart. One person who is entered as
+  both "Ana Ruiz" and "Dr Ruiz" counts as two, and makes fragile hours look covered.
 
 ## Rules that must always hold
 1. Nobody is counted on for a scan unless they have its specialty, and are approved at its site for
@@ -29,9 +40,7 @@ SPEC.md leaves these open. Each has the answer that the program gives today.
 - A reading may end exactly at the end of a shift or an approval, or exactly on its target.
 - If several people would finish together, one on shift is named before a backup, and then the one
   who is listed first.
-- If a shift starts or ends at a time that the clocks show twice, it's taken to be the shorter one, and
-  a shift that lies wholly in the repeated hour is left out. A time that the clocks skip comes at the
-  moment that they jump.
+- A time that the clocks skip comes at the moment that they jump.
 - A plan is refused if it has an unknown or repeated field, or names a site, scan, urgency or zone
   that doesn't exist. Names and specialties have to match exactly. A specialty that nobody has is
   just uncovered.
