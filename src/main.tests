@@ -140,6 +140,48 @@ test "a plan that can't be read is refused" with scenarios {
   })
 }
 
+// A plan for one day of stat scans at one site.
+fn day_plan(date: Str, readers: [Text], site_zone: Str = "America/New_York") -> Text {
+  """
+    \{"period": \{"from": "{date}", "through": "{date}"},
+     "sites": [\{"name": "Harbor", "zone": "{site_zone}"}],
+     "scans": [\{"name": "CT head", "specialty": "neuro",
+       "urgencies": [\{"name": "stat", "reading_minutes": 20, "target_minutes": 60}]}],
+     "readers": [{readers.join(", ")}]}
+    """
+}
+
+// `shift` and `backup` are each the fields of one pattern.
+fn reader(name: Str, shift: Str, backup: Str? = none, zone: Str = "America/New_York") -> Text {
+  on_call = backup.map(fields => "\{{fields}, \"call_out_minutes\": 15}") else ""
+  """
+    \{"name": "{name}", "zone": "{zone}", "specialties": ["neuro"],
+     "approvals": [\{"site": "Harbor", {all_year}}],
+     "shifts": [\{{shift}}], "backup": [{on_call}]}
+    """
+}
+
+const all_year = `"from": "2027-01-01", "through": "2027-12-31"`
+const days = all_year + `, "start": "08:00", "end": "20:00"`
+const nights = all_year + `, "start": "20:00", "end": "08:00"`
+
+fn expect_bad_plan(source: Str, message: Str) {
+  expect run_command("gaps -", input: source) == refused("bad plan: {message}")
+  expect run_command("map - --urgency stat", input: source) == refused("bad plan: {message}")
+}
+
+test "a zone that's given by its letters is refused" with scenarios {
+  zone = each("EST", "GMT", "CET", "EST5EDT", "Japan")
+  reason = "the time zone \"{zone}\" isn't accepted. Use a place, such as America/New_York"
+  with_tool(() => {
+    readers = [reader("Ana", days, zone: zone), reader("Ben", nights)]
+    expect_bad_plan(day_plan("2027-07-06", readers), "Ana: {reason}")
+
+    cleo = reader("Cleo", days, zone: "Europe/London")
+    expect_bad_plan(day_plan("2027-07-06", [cleo], site_zone: zone), "Harbor: {reason}")
+  })
+}
+
 test "lost output has its own exit code" with scenarios {
   with_tool(() => {
     process = start_command("gaps plan")
