@@ -87,6 +87,11 @@ fn PlanFile.plan(self) -> Plan {
       and are_distinct(@readers.map(reader => reader.name))
   }
 
+  claim if succeeds {
+    (every site in @sites { is_allowed_zone(site.zone) })
+      and every reader in @readers { is_allowed_zone(reader.zone) }
+  }
+
   check_distinct("sites", @sites.map(site => site.name))
   check_distinct("scans", @scans.map(scan => scan.name))
   check_distinct("readers", @readers.map(reader => reader.name))

@@ -129,6 +129,31 @@ test "a name that refers to nothing is refused" {
   expect refusal("America/Chicago", "Chicago") == `Lakeside: no time zone is named "Chicago"`
 }
 
+// Every name in the zone data, and the letters that each zone goes by in winter and in summer.
+fn names_and_letters() -> Set<Text> {
+  var names = Set.of(tzdata.names())
+  for name in tzdata.names() {
+    for at in ["2027-01-15T00:00:00Z", "2027-07-15T00:00:00Z"] {
+      _ = names.add(clock_model.clock(name).format("%Z", Moment.from_seconds(instant(at))))
+    }
+  }
+
+  names
+}
+
+test "a site or a reader may have just UTC, or a known zone with a slash" {
+  (owner, was) = each(("Lakeside", "America/Chicago"), ("Cleo Shah", "Europe/London"))
+  for name in names_and_letters() {
+    answer = refusal(was, name)
+    if name == "UTC" or name.contains("/") {
+      expect answer == "accepted"
+    } else {
+      expect answer.starts_with("{owner}: ") and answer.contains("\"{name}\"")
+      expect answer.ends_with("Use a place, such as America/New_York")
+    }
+  }
+}
+
 test "a name has to match exactly" {
   expect refusal(`"site": "Harbor"`, `"site": "harbor"`) == `Ana Ruiz: no site is named "harbor"`
   expect refusal(`["stat"]`, `["stat "]`) == `Cleo Shah: no urgency is named "stat "`

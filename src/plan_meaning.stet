@@ -7,6 +7,10 @@ spec fn are_distinct(names: [Text]) -> Bool {
   }
 }
 
+spec fn is_allowed_zone(name: Str) -> Bool {
+  tzdata.load(name) is not none and (name.has('/') or name == "UTC")
+}
+
 spec fn ScanEntry.describes(self, scan: Scan) -> Bool {
   scan.kind == @name and scan.specialty == @specialty and any urgency in @urgencies {
     scan.urgency == urgency.name
