@@ -19,8 +19,6 @@ SPEC.md leaves these open. Each has the answer that the program gives today.
 - **Should an `except` date that cancels nothing be refused?** It's accepted, so that one list of
   leave can go on all of a reader's patterns. But a mistyped year, or the second day of a long
   shift, then leaves the reader counted on.
-- **Should zones such as `EST` be refused?** Every IANA name is accepted. `EST` and `MST` have no
-  summer time, so a planner who means New York or Denver is an hour out in summer.
 - **Should readers have staff numbers?** Only names tell them apart. One person who is entered as
   both "Ana Ruiz" and "Dr Ruiz" counts as two, and makes fragile hours look covered.
 
@@ -34,6 +32,7 @@ SPEC.md leaves these open. Each has the answer that the program gives today.
    covered if two different people could.
 5. Covered, fragile and uncovered spans divide the period exactly, without overlap.
 6. Shifts follow the reader's own clock, and approvals the site's, also when the clocks change.
+7. A plan is refused unless every zone is a known name that has a `/`, or is exactly `UTC`.
 
 ## Other rules
 - Time is counted in whole seconds.

@@ -125,14 +125,29 @@ fn unknown(owner: Str, what: Str, name: Str) -> Invalid {
   Invalid { message: "{owner}: no {what} is named \"{name}\"" }
 }
 
+// Letters such as EST or GMT may not have the summer time of the place that the planner means.
+fn clock_of(owner: Str, name: Str) -> Zone {
+  claim succeeds == is_allowed_zone(name)
+
+  advice = "Use a place, such as America/New_York"
+  clock = tzdata.load(name)
+    else fail Invalid { message: "{owner}: no time zone is named \"{name}\". {advice}" }
+  if not name.has('/') and name != "UTC" {
+    fail Invalid { message: "{owner}: the time zone \"{name}\" isn't accepted. {advice}" }
+  }
+
+  clock
+}
+
 fn sites_of(entries: [SiteEntry], dates: Dates, kinds: [ScanEntry]) -> List<Site> {
   entries.map(entry => entry.site(dates, kinds))
 }
 
 fn SiteEntry.site(self, dates: Dates, kinds: [ScanEntry]) -> Site {
   claim if succeeds { @describes(result, dates, kinds) }
+  claim if succeeds { is_allowed_zone(@zone) }
 
-  clock = tzdata.load(@zone) else fail unknown(@name, "time zone", @zone)
+  clock = clock_of(@name, @zone)
   period = rota.whole_days(dates.from, dates.through, clock)
     else fail Invalid { message: "{@name}: its calendar skips the whole period" }
   for name in @scans else [] {
@@ -187,8 +202,9 @@ fn time_that_matters(sites: [Site], look_ahead_days: u32) -> Span {
 
 fn PlanFile.reader(self, entry: ReaderEntry, sites: [Site], wanted: Span) -> Reader {
   claim if succeeds { entry.describes(result, sites, wanted) }
+  claim if succeeds { is_allowed_zone(entry.zone) }
 
-  clock = tzdata.load(entry.zone) else fail unknown(entry.name, "time zone", entry.zone)
+  clock = clock_of(entry.name, entry.zone)
   approvals = entry.dated_approvals(sites)
   for shift in entry.shifts { @check_limits(entry.name, shift) }
   for backup in entry.backup { @check_limits(entry.name, backup.duty.value) }

@@ -125,8 +125,10 @@ test "a name that refers to nothing is refused" {
   expect refusal(`["Chest X-ray"]`, `["MRI"]`) == `Lakeside: no scan is named "MRI"`
   expect refusal(`["stat"]`, `["now"]`) == `Cleo Shah: no urgency is named "now"`
   expect refusal(`"18:00"`, `"18:00", "sites": ["Hill"]`) == `Ana Ruiz: no site is named "Hill"`
-  expect refusal("Europe/London", "London") == `Cleo Shah: no time zone is named "London"`
-  expect refusal("America/Chicago", "Chicago") == `Lakeside: no time zone is named "Chicago"`
+  expect refusal("Europe/London", "London")
+    == `Cleo Shah: no time zone is named "London". Use a place, such as America/New_York`
+  expect refusal("America/Chicago", "Chicago")
+    == `Lakeside: no time zone is named "Chicago". Use a place, such as America/New_York`
 }
 
 // Every name in the zone data, and the letters that each zone goes by in winter and in summer.
