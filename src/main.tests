@@ -182,6 +182,46 @@ test "a zone that's given by its letters is refused" with scenarios {
   })
 }
 
+fn excepting(pattern: Str, dates: List<Text>) -> Text {
+  "{pattern}, \"except\": {json.encode(dates)}"
+}
+
+test "a day off with the wrong year is refused" with scenarios {
+  readers = [reader("Ana", excepting(days, ["2026-01-12"])), reader("Ben", nights)]
+  with_tool(() => {
+    expect_bad_plan(
+      day_plan("2027-01-12", readers),
+      "Ana: the `except` date 2026-01-12 is outside `from` to `through` of all their patterns",
+    )
+  })
+}
+
+test "one list of leave can go on all of a reader's patterns" with scenarios {
+  leave: List<Text> = ["2027-01-12", "2027-01-16", "2027-07-31"]
+  hours = excepting(`"start": "08:00", "end": "20:00"`, leave)
+  weekdays = `, "days": ["mon", "tue", "wed", "thu", "fri"]`
+  ana = reader(
+    "Ana",
+    shift: hours + weekdays + `, "from": "2027-01-01", "through": "2027-06-30"`,
+    backup: hours + `, "from": "2027-07-01", "through": "2027-07-31"`,
+    zone: "US/Eastern",
+  )
+  ben = reader("Ben", all_year + `, "start": "01:00", "end": "13:00"`, zone: "UTC")
+  expected = """
+    Harbor, CT head, stat (20m to read, target 1h)
+    covered 0m, fragile 12h 20m 1s, uncovered 11h 39m 59s
+    from                       before                     length       cover      depends on
+    2027-01-12T00:00:00-05:00  2027-01-12T07:40:01-05:00  7h 40m 1s    fragile    Ben
+    2027-01-12T07:40:01-05:00  2027-01-12T19:20:00-05:00  11h 39m 59s  uncovered
+    2027-01-12T19:20:00-05:00  2027-01-13T00:00:00-05:00  4h 40m       fragile    Ben
+
+    """
+  with_tool(() => {
+    expect run_command("gaps -", input: day_plan("2027-01-12", [ana, ben]))
+      == CommandResult { exit_code: 1, stdout: expected }
+  })
+}
+
 test "lost output has its own exit code" with scenarios {
   with_tool(() => {
     process = start_command("gaps plan")
