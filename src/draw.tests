@@ -95,8 +95,8 @@ fn person(edit rng: Rng, name: Str, sites: [Text], date: Date) -> Person {
   }
 }
 
-// A plan for a day or two, near a change of the clocks.
-pub fn group(edit rng: Rng) -> Group {
+// A plan for a day or two, near a change of the clocks. Its `except` dates may have slips.
+pub fn unchecked_group(edit rng: Rng) -> Group {
   date = Date.parse(one_of(edit rng, changes)) else panic("a valid date")
   from = date_near(edit rng, date, -1, 0)
   sites = List.filled_by(rng.between(1, 3), i => "Site{i}")
@@ -111,4 +111,17 @@ pub fn group(edit rng: Rng) -> Group {
     scans: kind_names.map(name => kind(edit rng, name)),
     readers: List.filled_by(rng.below(5), i => person(edit rng, "Reader{i}", sites, date)),
   }
+}
+
+// The same, without the dates for which it would be refused.
+pub fn group(edit rng: Rng) -> Group {
+  var drawn = unchecked_group(edit rng)
+  for edit reader in drawn.readers {
+    while reader.slips().first() is some(slip) {
+      for edit shift in reader.shifts { shift.pattern.value.except.retain(date => date != slip) }
+      for edit backup in reader.backup { backup.pattern.value.except.retain(date => date != slip) }
+    }
+  }
+
+  drawn
 }

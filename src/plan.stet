@@ -92,6 +92,10 @@ fn PlanFile.plan(self) -> Plan {
       and every reader in @readers { is_allowed_zone(reader.zone) }
   }
 
+  claim if succeeds {
+    every reader in @readers { reader.excepts_in_range() }
+  }
+
   check_distinct("sites", @sites.map(site => site.name))
   check_distinct("scans", @scans.map(scan => scan.name))
   check_distinct("readers", @readers.map(reader => reader.name))

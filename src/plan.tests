@@ -261,6 +261,29 @@ test "a plan with no sites or scans, or a scan with no urgencies, is refused" {
   expect parse(json.encode(emptied)) fails Invalid { message } and message.ends_with(reason)
 }
 
+test "a drawn plan is refused just when an `except` date is a slip, whatever its period" (
+  seed: Int,
+) {
+  var rng = random.new(seed)
+  for _ in 0..20 {
+    var group = draw.unchecked_group(edit rng)
+    if rng.chance(0.5) {
+      date = draw.date_near(edit rng, group.period.from, -1000, 1000)
+      group.period = plan_model.Dates { from: date, through: date }
+    }
+
+    slips = group.readers.flat_map(
+      reader => reader.slips().map(date => "{reader.name}: the `except` date {date} ")
+    )
+    if slips.is_empty() {
+      expect parse(json.encode(group)) succeeds
+    } else {
+      expect parse(json.encode(group)) fails Invalid { message }
+        and slips.any(slip => message.starts_with(slip))
+    }
+  }
+}
+
 test "a drawn plan's cover and first readers agree with the model" (seed: Int) {
   var rng = random.new(seed)
   group = draw.group(edit rng)

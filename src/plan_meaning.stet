@@ -77,6 +77,26 @@ spec fn DutyEntry.fits(
   }
 }
 
+spec fn ReaderEntry.has_pattern(self, pattern: Pattern) -> Bool {
+  (any shift in @shifts { identical(shift.pattern.value, pattern) })
+    or any backup in @backup { identical(backup.duty.value.pattern.value, pattern) }
+}
+
+// Each `except` date lies in the range of one of the reader's patterns, which needn't be its own.
+spec fn ReaderEntry.excepts_in_range(self) -> Bool {
+  every pattern: Pattern {
+    if @has_pattern(pattern) {
+      every date in pattern.except {
+        any other: Pattern {
+          @has_pattern(other)
+            and not date.is_before(other.from)
+            and not date.is_after(other.through)
+        }
+      }
+    }
+  }
+}
+
 // The rule for a reading, as the planner wrote it. It knows nothing of the period or the
 // look-ahead.
 spec fn ReaderEntry.may_read(self, sites: [Site], scan: Scan, arrival: Int, start: Int) -> Bool {

@@ -39,6 +39,13 @@ pub data Duty {
   call_out_minutes: Int?,
 }
 
+// The `except` dates for which a plan is refused.
+pub fn Person.slips(self) -> List<Date> {
+  patterns = (@shifts + @backup).map(duty => duty.pattern.value)
+  in_range = patterns.flat_map(pattern => pattern.from.through(pattern.through))
+  patterns.flat_map(pattern => pattern.except.filter(date => not in_range.has(date)))
+}
+
 // What one section of a report is about.
 pub data Section { site: Site, kind: Kind, urgency: Urgency }
 
