@@ -16,9 +16,8 @@ SPEC.md leaves these open. Each has the answer that the program gives today.
   counts only for the time that's worked whichever is meant. So a handover at 01:00 leaves an hour
   with nobody, and a shift from 01:10 to 01:50 is left out. Always taking the first showing would
   close those gaps, but could count on someone who isn't there.
-- **Should an `except` date that cancels nothing be refused?** It's accepted, so that one list of
-  leave can go on all of a reader's patterns. But a mistyped year, or the second day of a long
-  shift, then leaves the reader counted on.
+- **Should an `except` date in the middle of a long shift be refused?** It's accepted, and leaves
+  the reader counted on.
 - **Should readers have staff numbers?** Only names tell them apart. One person who is entered as
   both "Ana Ruiz" and "Dr Ruiz" counts as two, and makes fragile hours look covered.
 
@@ -33,6 +32,8 @@ SPEC.md leaves these open. Each has the answer that the program gives today.
 5. Covered, fragile and uncovered spans divide the period exactly, without overlap.
 6. Shifts follow the reader's own clock, and approvals the site's, also when the clocks change.
 7. A plan is refused unless every zone is a known name that has a `/`, or is exactly `UTC`.
+8. A plan is refused unless every `except` date lies in `from` to `through` of at least one of that
+   reader's patterns, under `shifts` or `backup`.
 
 ## Other rules
 - Time is counted in whole seconds.

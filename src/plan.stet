@@ -207,11 +207,13 @@ fn time_that_matters(sites: [Site], look_ahead_days: u32) -> Span {
 fn PlanFile.reader(self, entry: ReaderEntry, sites: [Site], wanted: Span) -> Reader {
   claim if succeeds { entry.describes(result, sites, wanted) }
   claim if succeeds { is_allowed_zone(entry.zone) }
+  claim if succeeds { entry.excepts_in_range() }
 
   clock = clock_of(entry.name, entry.zone)
   approvals = entry.dated_approvals(sites)
   for shift in entry.shifts { @check_limits(entry.name, shift) }
   for backup in entry.backup { @check_limits(entry.name, backup.duty.value) }
+  entry.check_except_dates()
 
   duties = entry.duties(clock, wanted)
   Reader { name: entry.name, specialties: entry.specialties, approvals, duties }
@@ -251,6 +253,41 @@ fn PlanFile.check_limits(self, reader: Str, duty: DutyEntry) {
       fail unknown(reader, "urgency", name)
     }
   }
+}
+
+fn ReaderEntry.patterns(self) -> List<Pattern> {
+  claim every pattern: Pattern {
+    @has_pattern(pattern) == any listed in result { identical(listed, pattern) }
+  }
+
+  @shifts.map(shift => shift.pattern.value) + @backup.map(backup => backup.duty.value.pattern.value)
+}
+
+// A date needn't cancel anything, so that one list of leave can go on all of a reader's patterns.
+fn ReaderEntry.check_except_dates(self) {
+  claim succeeds == @excepts_in_range()
+
+  patterns = @patterns()
+  ranges = spans.union(patterns.map(pattern => pattern.range_in_utc()))
+  prove every date: Date {
+    spans.is_in_any(ranges, date.start_of_day().seconds()) == @has_in_range(date)
+  }
+
+  for at, pattern in patterns {
+    invariant every done in patterns[..at] {
+      every date in done.except { @has_in_range(date) }
+    }
+
+    for date in pattern.except {
+      if not spans.any_has(ranges, date.start_of_day().seconds()) {
+        fail @bad_except(date, "is outside `from` to `through` of all their patterns")
+      }
+    }
+  }
+}
+
+fn ReaderEntry.bad_except(self, date: Date, reason: Str) -> Invalid {
+  Invalid { message: "{@name}: the `except` date {date} {reason}" }
 }
 
 fn DutyEntry.duty(self, role: Role, clock: Zone, wanted: Span) -> Duty {

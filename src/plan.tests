@@ -247,6 +247,21 @@ test "a shift whose dates are backwards is refused" {
     == "\"readers[0].shifts[0]\": `through` is before `from`"
 }
 
+test "an `except` date may be at either end of a range, but not a day beyond it" {
+  (date, is_in_range) = each(
+    ("2027-01-01", true),
+    ("2027-12-31", true),
+    ("2026-12-31", false),
+    ("2028-01-01", false),
+    ("0000-01-01", false),
+    ("9999-12-31", false),
+  )
+  answer = refusal(`"18:00"`, "\"18:00\", \"except\": [\"{date}\"]")
+  expect answer.starts_with(
+    if is_in_range { "accepted" } else { "Ana Ruiz: the `except` date {date} is outside" }
+  )
+}
+
 test "a plan with no sites or scans, or a scan with no urgencies, is refused" {
   var rng = random.new(1)
   group = draw.group(edit rng)

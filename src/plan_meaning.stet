@@ -82,17 +82,19 @@ spec fn ReaderEntry.has_pattern(self, pattern: Pattern) -> Bool {
     or any backup in @backup { identical(backup.duty.value.pattern.value, pattern) }
 }
 
+spec fn ReaderEntry.has_in_range(self, date: Date) -> Bool {
+  any pattern: Pattern {
+    @has_pattern(pattern)
+      and not date.is_before(pattern.from)
+      and not date.is_after(pattern.through)
+  }
+}
+
 // Each `except` date lies in the range of one of the reader's patterns, which needn't be its own.
 spec fn ReaderEntry.excepts_in_range(self) -> Bool {
   every pattern: Pattern {
     if @has_pattern(pattern) {
-      every date in pattern.except {
-        any other: Pattern {
-          @has_pattern(other)
-            and not date.is_before(other.from)
-            and not date.is_after(other.through)
-        }
-      }
+      every date in pattern.except { @has_in_range(date) }
     }
   }
 }

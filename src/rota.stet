@@ -170,6 +170,14 @@ pub spec fn is_cut(shift: Span, whole: Span, wanted: Span) -> Bool {
     and wanted.from < shift.until
 }
 
+// The dates from `from` to `through`, as whole days in UTC, where no date is skipped.
+pub fn Pattern.range_in_utc(self) -> Span {
+  Span {
+    from: @from.start_of_day().seconds(),
+    until: @through.start_of_day().seconds() + spans.day,
+  }
+}
+
 fn Pattern.nights(self) -> Int {
   @ends_days_later else if @start < @end { 0 } else { 1 }
 }

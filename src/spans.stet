@@ -34,19 +34,30 @@ pub spec fn is_in_any(spans: [Span], time: Int) -> Bool {
   any span in spans { span.from <= time < span.until }
 }
 
+pub spec fn are_in_order(spans: [Span]) -> Bool {
+  every i in 0..spans.size {
+    every j in 0..i { spans[j].until < spans[i].from }
+  }
+}
+
+pub fn any_has(spans: [Span], time: Instant) -> Bool {
+  proved require are_in_order(spans)
+  claim result == is_in_any(spans, time)
+
+  spans.get(spans.partition_point(span => span.until <= time)) is some(next) and next.has(time)
+}
+
 // Joins the spans that touch or overlap, and returns them all in order.
 pub fn union(spans: [Span]) -> List<Span> {
   claim every time: Int { is_in_any(result, time) == is_in_any(spans, time) }
   claim every span in result { not is_in_any(result, span.until) }
+  claim are_in_order(result)
 
   ordered = spans.sorted_by(span => span.from)
   var joined = List<Span>()
   for at, span in ordered {
     invariant every time: Int { is_in_any(joined, time) == is_in_any(ordered[..at], time) }
-    invariant every i in 0..joined.size {
-      every j in 0..i { joined[j].until < joined[i].from }
-    }
-
+    invariant are_in_order(joined)
     invariant joined.is_empty() or at > 0 and joined[joined.size - 1].from <= ordered[at - 1].from
 
     if joined.last() is some(last) and span.from <= last.until {
