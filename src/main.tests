@@ -165,6 +165,9 @@ const all_year = `"from": "2027-01-01", "through": "2027-12-31"`
 const days = all_year + `, "start": "08:00", "end": "20:00"`
 const nights = all_year + `, "start": "20:00", "end": "08:00"`
 
+const weekends =
+  all_year + `, "start": "17:00", "end": "08:00", "days": ["fri"], "ends_days_later": 3`
+
 fn expect_bad_plan(source: Str, message: Str) {
   expect run_command("gaps -", input: source) == refused("bad plan: {message}")
   expect run_command("map - --urgency stat", input: source) == refused("bad plan: {message}")
@@ -218,6 +221,55 @@ test "one list of leave can go on all of a reader's patterns" with scenarios {
     """
   with_tool(() => {
     expect run_command("gaps -", input: day_plan("2027-01-12", [ana, ben]))
+      == CommandResult { exit_code: 1, stdout: expected }
+  })
+}
+
+fn inside_shift(date: Str, start: Str) -> Text {
+  "Ana: the `except` date {date} is in the middle of a shift, but `except` cancels only a shift "
+    + "that starts on that date. This one starts on {start}"
+}
+
+test "a day off in the middle of a long shift is refused" with scenarios {
+  date = each("2027-01-16", "2027-01-17")
+  ana = reader("Ana", excepting(weekends, [date]))
+  with_tool(() => expect_bad_plan(day_plan("2027-01-16", [ana]), inside_shift(date, "2027-01-15")))
+}
+
+test "a day off in the middle of backup hours is refused, even far from the period" with scenarios {
+  ana = reader("Ana", days, backup: excepting(weekends, ["2027-06-13"]))
+  with_tool(() => {
+    expect_bad_plan(day_plan("2027-01-12", [ana]), inside_shift("2027-06-13", "2027-06-11"))
+  })
+}
+
+test "the middle of a long shift may be excepted if its start is too" with scenarios {
+  ana = reader("Ana", excepting(weekends, ["2027-01-17", "2027-01-16", "2027-01-15"]))
+  expected = """
+    Harbor, CT head, stat (20m to read, target 1h)
+    covered 0m, fragile 0m, uncovered 24h
+    from                       before                     length  cover      depends on
+    2027-01-16T00:00:00-05:00  2027-01-17T00:00:00-05:00  24h     uncovered
+
+    """
+  with_tool(() => {
+    expect run_command("gaps -", input: day_plan("2027-01-16", [ana]))
+      == CommandResult { exit_code: 1, stdout: expected }
+  })
+}
+
+test "the date on which a long shift ends may be excepted, and cancels nothing" with scenarios {
+  ana = reader("Ana", excepting(weekends, ["2027-01-18"]))
+  expected = """
+    Harbor, CT head, stat (20m to read, target 1h)
+    covered 0m, fragile 7h 40m 1s, uncovered 16h 19m 59s
+    from                       before                     length       cover      depends on
+    2027-01-18T00:00:00-05:00  2027-01-18T07:40:01-05:00  7h 40m 1s    fragile    Ana
+    2027-01-18T07:40:01-05:00  2027-01-19T00:00:00-05:00  16h 19m 59s  uncovered
+
+    """
+  with_tool(() => {
+    expect run_command("gaps -", input: day_plan("2027-01-18", [ana]))
       == CommandResult { exit_code: 1, stdout: expected }
   })
 }
