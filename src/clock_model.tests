@@ -42,9 +42,9 @@ pub fn end_of(date: Date, place: Zone) -> Int {
   first_reaches(place, (date.day_number() + 1) * day)
 }
 
-// Every shift that the pattern has, uncut and in order.
-pub fn all_shifts(pattern: Pattern, place: Zone) -> List<Span> {
-  var shifts = List<Span>()
+// The faces at which each of the pattern's shifts starts and ends, in order.
+fn shift_faces(pattern: Pattern) -> List<(Int, Int)> {
+  var faces = List<(Int, Int)>()
   for date in pattern.from.through(pattern.through) {
     weekday = zone.format("%a", date.start_of_day()).lower_ascii()
     if pattern.days is some(days) and not days.any(named => named.name == weekday) { continue }
@@ -53,11 +53,26 @@ pub fn all_shifts(pattern: Pattern, place: Zone) -> List<Span> {
     start = face_of(date, pattern.start)
     var end = face_of(date, pattern.end) + Int(pattern.ends_days_later else 0) * day
     if end <= start { end += day }
+    faces.push((start, end))
+  }
 
+  faces
+}
+
+// Every shift that the pattern has, uncut and in order.
+pub fn all_shifts(pattern: Pattern, place: Zone) -> List<Span> {
+  var shifts = List<Span>()
+  for (start, end) in shift_faces(pattern) {
     from = last_reaches(place, start)
     until = first_reaches(place, end)
     if from < until { shifts.push(Span { from, until }) }
   }
 
   shifts
+}
+
+// Whether the date is after the starting date of a shift, and before its ending date.
+pub fn is_mid_shift(date: Date, pattern: Pattern) -> Bool {
+  shift_faces(pattern)
+    .any(((start, end)) => start.floor_div(day) < date.day_number() < end.floor_div(day))
 }

@@ -93,7 +93,7 @@ fn PlanFile.plan(self) -> Plan {
   }
 
   claim if succeeds {
-    every reader in @readers { reader.excepts_in_range() }
+    every reader in @readers { reader.excepts_in_range() and reader.keeps_days_off() }
   }
 
   check_distinct("sites", @sites.map(site => site.name))

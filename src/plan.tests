@@ -299,6 +299,26 @@ test "a drawn plan is refused just when an `except` date is a slip, whatever its
   }
 }
 
+test "no accepted plan has a shift that lasts all through one of its own days off" (seed: Int) {
+  var rng = random.new(seed)
+  for _ in 0..20 {
+    group = draw.unchecked_group(edit rng)
+    plan = parse(json.encode(group)) catch _ { continue }
+    for id, person in group.readers {
+      place = clock_model.clock(person.zone)
+      for at, duty in person.shifts + person.backup {
+        for date in duty.pattern.value.except {
+          from = clock_model.start_of(date, place)
+          until = clock_model.end_of(date, place)
+          expect not plan.readers[id].duties[at].shifts.any(
+            shift => shift.from <= from and until <= shift.until
+          )
+        }
+      }
+    }
+  }
+}
+
 test "a drawn plan's cover and first readers agree with the model" (seed: Int) {
   var rng = random.new(seed)
   group = draw.group(edit rng)

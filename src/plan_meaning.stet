@@ -99,6 +99,12 @@ spec fn ReaderEntry.excepts_in_range(self) -> Bool {
   }
 }
 
+spec fn ReaderEntry.keeps_days_off(self) -> Bool {
+  every pattern: Pattern {
+    if @has_pattern(pattern) { pattern.keeps_days_off() }
+  }
+}
+
 // The rule for a reading, as the planner wrote it. It knows nothing of the period or the
 // look-ahead.
 spec fn ReaderEntry.may_read(self, sites: [Site], scan: Scan, arrival: Int, start: Int) -> Bool {

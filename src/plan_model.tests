@@ -43,7 +43,11 @@ pub data Duty {
 pub fn Person.slips(self) -> List<Date> {
   patterns = (@shifts + @backup).map(duty => duty.pattern.value)
   in_range = patterns.flat_map(pattern => pattern.from.through(pattern.through))
-  patterns.flat_map(pattern => pattern.except.filter(date => not in_range.has(date)))
+  patterns.flat_map(
+    pattern => pattern.except.filter(
+      date => not in_range.has(date) or clock_model.is_mid_shift(date, pattern)
+    )
+  )
 }
 
 // What one section of a report is about.

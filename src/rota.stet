@@ -85,16 +85,12 @@ pub proof fn comes_when_shown(local: LocalTime, clock: Zone, shown: Moment, show
   }
 }
 
-// The rule for a pattern: is `shift` the whole of one that it starts on this date?
-pub spec fn Pattern.has_shift(self, date: Date, shift: Span, clock: Zone) -> Bool {
-  days_later = if @ends_days_later is some(given) {
-    Int(given)
-  } else if @end <= @start {
-    1
-  } else {
-    0
-  }
+spec fn Pattern.days_later(self) -> Int {
+  if @ends_days_later is some(given) { Int(given) } else if @end <= @start { 1 } else { 0 }
+}
 
+// Whether a shift starts on this date, and isn't cancelled.
+spec fn Pattern.has_start(self, date: Date) -> Bool {
   @from.day_number() <= date.day_number() <= @through.day_number()
     and (if @days is some(days) {
       any day in days { Int(day) + 1 == date.weekday() }
@@ -102,11 +98,28 @@ pub spec fn Pattern.has_shift(self, date: Date, shift: Span, clock: Zone) -> Boo
       true
     })
     and not @except.has(date)
+}
+
+// The rule for a pattern: is `shift` the whole of one that it starts on this date?
+pub spec fn Pattern.has_shift(self, date: Date, shift: Span, clock: Zone) -> Bool {
+  @has_start(date)
     and shift.from == comes_at(LocalTime { date, time: @start }, :last, clock)
-    and shift.until == match date.plus_days(days_later) {
+    and shift.until == match date.plus_days(@days_later()) {
       some(end_date) => comes_at(LocalTime { date: end_date, time: @end }, :first, clock)
       none => comes_at(last_second, :first, clock) + 1
     }
+}
+
+// Whether a shift starts on `start`, before the date, and ends on a date after it.
+spec fn Pattern.runs_through(self, start: Date, date: Date) -> Bool {
+  @has_start(start) and start.day_number() < date.day_number() < start.day_number() + @days_later()
+}
+
+// No shift runs right through a date that the pattern excepts.
+pub spec fn Pattern.keeps_days_off(self) -> Bool {
+  every date in @except {
+    every start: Date { not @runs_through(start, date) }
+  }
 }
 
 // No real clock is a day from UTC, but a Zone's may be just over a week from it.
