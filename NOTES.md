@@ -16,8 +16,6 @@ SPEC.md leaves these open. Each has the answer that the program gives today.
   counts only for the time that's worked whichever is meant. So a handover at 01:00 leaves an hour
   with nobody, and a shift from 01:10 to 01:50 is left out. Always taking the first showing would
   close those gaps, but could count on someone who isn't there.
-- **Should an `except` date in the middle of a long shift be refused?** It's accepted, and leaves
-  the reader counted on.
 - **Should readers have staff numbers?** Only names tell them apart. One person who is entered as
   both "Ana Ruiz" and "Dr Ruiz" counts as two, and makes fragile hours look covered.
 
@@ -34,6 +32,10 @@ SPEC.md leaves these open. Each has the answer that the program gives today.
 7. A plan is refused unless every zone is a known name that has a `/`, or is exactly `UTC`.
 8. A plan is refused unless every `except` date lies in `from` to `through` of at least one of that
    reader's patterns, under `shifts` or `backup`.
+9. No shift that is counted runs right through a date that its own pattern excepts. A plan is refused
+   if such a date is after the starting date, and before the ending date, of a shift that isn't
+   cancelled. Those are the plan's dates, on the reader's calendar. Times of day play no part, even
+   if the clocks skip from before a shift's `end` to the next midnight, as Nuuk's do each spring.
 
 ## Other rules
 - Time is counted in whole seconds.

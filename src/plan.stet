@@ -207,13 +207,14 @@ fn time_that_matters(sites: [Site], look_ahead_days: u32) -> Span {
 fn PlanFile.reader(self, entry: ReaderEntry, sites: [Site], wanted: Span) -> Reader {
   claim if succeeds { entry.describes(result, sites, wanted) }
   claim if succeeds { is_allowed_zone(entry.zone) }
-  claim if succeeds { entry.excepts_in_range() }
+  claim if succeeds { entry.excepts_in_range() and entry.keeps_days_off() }
 
   clock = clock_of(entry.name, entry.zone)
   approvals = entry.dated_approvals(sites)
   for shift in entry.shifts { @check_limits(entry.name, shift) }
   for backup in entry.backup { @check_limits(entry.name, backup.duty.value) }
   entry.check_except_dates()
+  entry.check_long_shifts()
 
   duties = entry.duties(clock, wanted)
   Reader { name: entry.name, specialties: entry.specialties, approvals, duties }
@@ -283,6 +284,17 @@ fn ReaderEntry.check_except_dates(self) {
         fail @bad_except(date, "is outside `from` to `through` of all their patterns")
       }
     }
+  }
+}
+
+fn ReaderEntry.check_long_shifts(self) {
+  claim succeeds == @keeps_days_off()
+
+  for pattern in @patterns() {
+    found = pattern.worked_day_off() else continue
+    reason =
+      "is in the middle of a shift, but `except` cancels only a shift that starts on that date"
+    fail @bad_except(found.date, "{reason}. This one starts on {found.shift_start}")
   }
 }
 

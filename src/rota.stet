@@ -199,7 +199,7 @@ fn Pattern.shift_on(self, date: Date, clock: Zone) -> Span? {
   proved require @from.day_number() <= date.day_number() <= @through.day_number()
   claim every shift: Span { @has_shift(date, shift, clock) == (result == shift) }
 
-  if not @starts_on(date) { return none }
+  if not @has_weekday_of(date) or @except.has(date) { return none }
   from = instants_of(LocalTime { date, time: @start }, clock).latest
   until = match date.plus_days(@nights()) {
     some(end_date) => instants_of(LocalTime { date: end_date, time: @end }, clock).earliest
@@ -209,8 +209,54 @@ fn Pattern.shift_on(self, date: Date, clock: Zone) -> Span? {
   spans.between(from, until)
 }
 
-fn Pattern.starts_on(self, date: Date) -> Bool {
-  (@days?.has(Weekday.all[date.weekday() - 1]) else true) and not @except.has(date)
+fn Pattern.has_weekday_of(self, date: Date) -> Bool {
+  @days?.has(Weekday.all[date.weekday() - 1]) else true
+}
+
+pub data WorkedDayOff { date: Date, shift_start: Date }
+
+// Finds an `except` date in the middle of a shift that isn't cancelled.
+pub fn Pattern.worked_day_off(self) -> WorkedDayOff? {
+  claim match result {
+    some(found) => @except.has(found.date) and @runs_through(found.shift_start, found.date)
+    none => @keeps_days_off()
+  }
+
+  // With any weekday at all, each search below ends within a week, however long the shifts are.
+  if @days is some(days) and days.is_empty() { return none }
+
+  // A shift that runs through any day off runs through the first one after its start. So only the
+  // dates since the previous day off need trying, and none of those is cancelled.
+  days_off = @except.sorted_by(date => date.day_number())
+  var untried: Int = @from.day_number()
+  for at, date in days_off {
+    invariant @from.day_number() <= untried
+    invariant every done in days_off[..at] { done.day_number() < untried }
+    invariant every day_off in @except {
+      every start: Date {
+        if start.day_number() < untried { not @runs_through(start, day_off) }
+      }
+    }
+
+    prove every day_off in @except {
+      day_off.day_number() < untried or date.day_number() <= day_off.day_number()
+    }
+
+    first = max(untried, date.day_number() - @nights() + 1)
+    last = min(@through.day_number(), date.day_number() - 1)
+    for day in first..last + 1 {
+      invariant every start: Date {
+        if first <= start.day_number() < day { not @has_start(start) }
+      }
+
+      shift_start = Date.from_day_number(day)
+      if @has_weekday_of(shift_start) { return WorkedDayOff { date, shift_start } }
+    }
+
+    untried = max(untried, date.day_number() + 1)
+  }
+
+  none
 }
 
 fn utc_day(instant: Instant) -> Int { instant.floor_div(spans.day) }

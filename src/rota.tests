@@ -104,6 +104,45 @@ test "a shift that starts and ends in the repeated hour is left out" {
   expect worked(daily("2027-10-31", "2027-10-31", "01:10", "01:50"), "Europe/London").is_empty()
 }
 
+test "a day off is found in the middle of a shift just when the model finds one, in a small world" {
+  dates = date("2027-01-14").through(date("2027-01-19"))
+  base = daily("2027-01-15", "2027-01-17", "17:00", each("00:00", "17:00", "23:59:59"))
+  days: List<Weekday>? = each(none, [], [:fri], [:thu, :sat, :mon])
+  for days_later in 1..=4 {
+    for chosen in 0..1 << dates.size {
+      var pattern = Pattern { ..base, days, ends_days_later: u32(days_later) }
+      for at, day_off in reverse dates {
+        if ((chosen >> at) & 1) == 1 { pattern.except += [day_off, day_off] }
+      }
+
+      expect pattern.worked_day_off().map(found => found.date)
+        == pattern.except.filter(day_off => clock_model.is_mid_shift(day_off, pattern)).min()
+    }
+  }
+}
+
+test "a day off is found in a shift that outlasts the calendar" {
+  endless = Pattern {
+    ..daily("0000-01-01", "0000-01-01", "17:00", "08:00"),
+    except: [date("9999-12-31")],
+    ends_days_later: 4_294_967_295,
+  }
+
+  expect endless.worked_day_off()
+    == WorkedDayOff { date: date("9999-12-31"), shift_start: endless.from }
+}
+
+// Nuuk's clocks go from 23:00 on 27 March to 00:00 on the 28th, which is 01:00 in UTC.
+test "a shift's ending date is the one in the plan, even if the clocks skip its end" {
+  pattern = Pattern {
+    ..daily("2027-03-26", "2027-03-26", "23:30", "23:30"),
+    except: [date("2027-03-27")],
+  }
+
+  expect pattern.worked_day_off() is none
+  expect worked(pattern, "America/Nuuk") == ["03-27 01:30 to 03-28 01:00"]
+}
+
 table ClockChange    | place: Str            | date: Str    | jump_minutes: Int {
   forward            | "America/New_York"    | "2027-03-14" | 60
   back               | "Europe/London"       | "2027-10-31" | -60
