@@ -1,23 +1,7 @@
 # Notes
 
 ## Open questions for the owner
-SPEC.md leaves these open. Each has the answer that the program gives today.
-
-- **What is a backup arrangement?** Hours in which a radiologist is on call, with the time that a
-  call-out takes. A backup needs the same specialty and approval as anyone else, and counts as a
-  second reader.
-- **Does a reader's workload count?** No. The plan has no scan volumes, so each scan is judged as if
-  it were the only one waiting. A busy hour can still be late where the map says covered.
-- **May a reading cross from one shift into the same person's next?** No, even if the two touch or
-  overlap. It may cross from an approval into its renewal, if no day lies between them.
-- **Do specialties expire, or differ by site?** No. Only approvals have dates and sites.
-- **Do reading times differ by reader?** No. They differ by kind of scan and by urgency.
-- **Who works the hour that repeats when the clocks go back?** A shift that starts or ends in it
-  counts only for the time that's worked whichever is meant. So a handover at 01:00 leaves an hour
-  with nobody, and a shift from 01:10 to 01:50 is left out. Always taking the first showing would
-  close those gaps, but could count on someone who isn't there.
-- **Should readers have staff numbers?** Only names tell them apart. One person who is entered as
-  both "Ana Ruiz" and "Dr Ruiz" counts as two, and makes fragile hours look covered.
+None.
 
 ## Rules that must always hold
 1. Nobody is counted on for a scan unless they have its specialty, and are approved at its site for
@@ -38,6 +22,19 @@ SPEC.md leaves these open. Each has the answer that the program gives today.
    if the clocks skip from before a shift's `end` to the next midnight, as Nuuk's do each spring.
 
 ## Other rules
+- A backup arrangement is hours in which a radiologist is on call, with the time that a call-out
+  takes. A backup needs the same specialty and approval as anyone else, and counts as a second reader.
+- A reader's workload doesn't count. Each scan is judged as if it were the only one waiting, so a
+  busy hour can still be late where the map says covered.
+- A reading can't cross from one shift into the same person's next, even if the two touch or overlap.
+  It may cross from an approval into its renewal, if no day lies between them.
+- Specialties don't expire, or differ by site. Only approvals have dates and sites.
+- Reading times differ by kind of scan and by urgency, and are the same for all readers.
+- A shift that starts or ends in the hour that repeats when the clocks go back counts only for the
+  time that's worked whichever showing is meant. So a handover at 01:00 leaves an hour with nobody,
+  and a shift from 01:10 to 01:50 is left out.
+- Readers have no staff numbers, so only names tell them apart. One person who is entered as both
+  "Ana Ruiz" and "Dr Ruiz" counts as two.
 - Time is counted in whole seconds.
 - A reading may end exactly at the end of a shift or an approval, or exactly on its target.
 - If several people would finish together, one on shift is named before a backup, and then the one
