@@ -201,12 +201,14 @@ pub proof fn look_ahead_keeps_cover(
       == coverage.counts_readers(cover, other.readers, scan, arrival)
   }
 
-  // Both plans count readers as the file does, and that doesn't depend on the look-ahead.
   prove every id: Size {
     coverage.meets_target(one.readers, id, scan, arrival)
       == coverage.meets_target(other.readers, id, scan, arrival)
   } by {
+    // Both plans count readers as their files do.
     counts_as_written(file, one, at, scan, arrival, id)
+
+    // What a file allows doesn't depend on its look-ahead.
     counts_as_written(PlanFile { ..file, look_ahead_days }, other, at, scan, arrival, id)
   }
 }

@@ -118,6 +118,7 @@ fn Reader.windows(self, id: Size, scan: Scan) -> List<Window> {
         ) is some(worked)
         and worked.shifts.first_where(shift => fits_shift(shift, worked.role, scan, arrival, start))
           is some(hours) {
+      // Renewals were joined, so no approval carries on where this one ends.
       prove not @is_approved(scan.site, valid.until)
       prove start + scan.timing.reading <= valid.until
       prove window_in(id, worked.role, hours, valid) is some(window)
