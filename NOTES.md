@@ -20,6 +20,11 @@ None.
    if such a date is after the starting date, and before the ending date, of a shift that isn't
    cancelled. Those are the plan's dates, on the reader's calendar. Times of day play no part, even
    if the clocks skip from before a shift's `end` to the next midnight, as Nuuk's do each spring.
+10. If the approvals that `approvals` lists are added to the plan, down to any row, the totals from
+    `gaps` add up to exactly what that row says.
+11. Every row improves some arrival's cover.
+12. After the last row, no further approval could improve any chosen arrival's cover. With
+    `--extend-only`, that goes for the readers whom it allows.
 
 ## Other rules
 - A backup arrangement is hours in which a radiologist is on call, with the time that a call-out
@@ -49,3 +54,12 @@ None.
 - Options that match no scan are an error, since an empty report would look like full cover.
 - An option that's given twice is an error.
 - A printed offset has seconds only if the site's did, as in `-00:44:30`. None has since 1972.
+- `approvals` tries each reader as if approved at the site at all times, on top of the rows above,
+  and lists the one who leaves the least uncovered time. A tie goes to the least fragile time left,
+  then to `extend` before `new`, and then to whoever is first in the plan.
+- A row is `extend` if the plan gives that reader any approval at that site, even one that hasn't
+  begun, or whose only date the site's clock skipped.
+- A row's dates bring its whole gain, together with the reader's existing approvals. `through` is the
+  earliest date that allows this, and given that, `from` is the latest. So they may overlap an
+  approval that the reader has.
+- The look-ahead never changes what `approvals` prints.
