@@ -54,6 +54,21 @@ fn Person.soonest(self, arrival: Int, reading: Int) -> (Int, Bool)? {
   ways.sorted().first()
 }
 
+test "a reader's timely arrivals agree with the model" (
+  person: Person,
+  reading: Short,
+  target: Tick,
+) {
+  timing = Timing { reading, target }
+  scan = Scan { site: "North", kind: "CT head", urgency: "stat", specialty: "neuro", timing }
+  found = person.reader().timely_arrivals(scan, Span { from: 2, until: 22 })
+  for arrival in 0..end_of_time {
+    is_in_time =
+      person.soonest(arrival, reading) is some((finish, _)) and finish - arrival <= target
+    expect found.any(span => span.has(arrival)) == (is_in_time and 2 <= arrival < 22)
+  }
+}
+
 test "every arrival agrees with the model" (people: People, reading: Short, target: Tick) {
   timing = Timing { reading, target }
   scan = Scan { site: "North", kind: "CT head", urgency: "stat", specialty: "neuro", timing }

@@ -93,6 +93,11 @@ pub fn windows_for(readers: [Reader], scan: Scan) -> List<Window> {
   windows
 }
 
+// The arrivals in the period whose target this reader could meet, in order.
+pub fn Reader.timely_arrivals(self, scan: Scan, period: Span) -> List<Span> {
+  spans.union(@windows(0, scan).filter_map(window => window.timely_arrivals(scan.timing, period)))
+}
+
 fn Reader.windows(self, id: Size, scan: Scan) -> List<Window> {
   claim every window in result { window.reader == id and @allows(window, scan) }
   claim every arrival: Instant {

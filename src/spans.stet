@@ -69,3 +69,26 @@ pub fn union(spans: [Span]) -> List<Span> {
 
   joined
 }
+
+// The time that's in `spans` and not in `removed`. Both have to be in order.
+pub fn difference(spans: [Span], removed: [Span]) -> List<Span> {
+  var kept = List<Span>(), next = 0
+  for span in spans {
+    var from = span.from
+    while from < span.until {
+      if next == removed.size or span.until <= removed[next].from {
+        kept.push(Span { from, until: span.until })
+        from = span.until
+      } else if removed[next].until <= from {
+        next += 1
+      } else {
+        if between(from, removed[next].from) is some(before) { kept.push(before) }
+        from = min(removed[next].until, span.until)
+      }
+    }
+  }
+
+  kept
+}
+
+pub fn total_seconds(spans: [Span]) -> Int { spans.sum(span => span.seconds()) }

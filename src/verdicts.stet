@@ -32,6 +32,15 @@ pub fn Window.is_in_time(self, timing: Timing, arrival: Instant) -> Bool {
   @can_finish(timing, arrival) and @finish(timing, arrival) <= arrival + timing.target
 }
 
+// The arrivals in the period for which `is_in_time` holds.
+pub fn Window.timely_arrivals(self, timing: Timing, period: Span) -> Span? {
+  quickest = @role.delay() + timing.reading
+  if quickest > timing.target or @hours.seconds() < timing.reading { return none }
+  from = max(period.from, @hours.from + timing.reading - timing.target)
+  until = min(period.until, @hours.until - quickest + 1)
+  if from < until { Span { from, until } } else { none }
+}
+
 // Nobody calls a backup out for a scan that someone on shift would finish just as soon.
 pub fn Window.beats(self, other: Window, arrival: Instant) -> Bool {
   if @start(arrival) != other.start(arrival) { return @start(arrival) < other.start(arrival) }
