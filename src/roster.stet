@@ -22,6 +22,10 @@ pub data Reader {
   duties: List<Duty>,
 }
 
+pub fn Reader.with_approval(self, site: Str, valid: Span) -> Reader {
+  Reader { ..self, approvals: @approvals + [Approval { site, valid }] }
+}
+
 pub spec fn Reader.is_approved(self, site: Str, time: Int) -> Bool {
   any approval in @approvals {
     approval.site == site and approval.valid.from <= time < approval.valid.until

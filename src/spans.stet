@@ -10,6 +10,8 @@ pub type Seconds = Int where 0 <= it <= end_of_time
 // A span includes `from`, and stops just before `until`.
 pub data Span { from: Instant, until: Instant } where from < until
 
+pub const all_time = Span { from: -end_of_time, until: end_of_time }
+
 // Returns none if no time lies between the two.
 pub fn between(from: Instant, until: Instant) -> Span? {
   if from < until { Span { from, until } } else { none }
