@@ -123,7 +123,7 @@ pub spec fn Pattern.keeps_days_off(self) -> Bool {
 }
 
 // No real clock is a day from UTC, but a Zone's may be just over a week from it.
-const max_offset_days = 8
+pub const max_offset_days = 8
 
 // Lists the shifts that overlap `wanted`, and cuts them off at its end.
 pub fn Pattern.shifts(self, clock: Zone, wanted: Span) -> List<Span> {
