@@ -210,20 +210,21 @@ fn PlanFile.reader(self, entry: ReaderEntry, sites: [Site], wanted: Span) -> Rea
   claim if succeeds { entry.excepts_in_range() and entry.keeps_days_off() }
 
   clock = clock_of(entry.name, entry.zone)
-  approvals = entry.dated_approvals(sites)
+  (approvals, empty_approvals) = entry.dated_approvals(sites)
   for shift in entry.shifts { @check_limits(entry.name, shift) }
   for backup in entry.backup { @check_limits(entry.name, backup.duty.value) }
   entry.check_except_dates()
   entry.check_long_shifts()
 
   duties = entry.duties(clock, wanted)
-  Reader { name: entry.name, specialties: entry.specialties, approvals, duties }
+  Reader { name: entry.name, specialties: entry.specialties, approvals, duties, empty_approvals }
 }
 
-fn ReaderEntry.dated_approvals(self, sites: [Site]) -> List<Approval> {
-  claim if succeeds { approve_alike(@approvals, result, sites) }
+// Also returns the sites of any approvals that hold at no time.
+fn ReaderEntry.dated_approvals(self, sites: [Site]) -> (List<Approval>, List<Text>) {
+  claim if succeeds { approve_alike(@approvals, result.0, sites) }
 
-  var approvals = List<Approval>()
+  var approvals = List<Approval>(), empty = List<Text>()
   for at, approval in @approvals {
     invariant approve_alike(@approvals[..at], approvals, sites)
 
@@ -232,10 +233,12 @@ fn ReaderEntry.dated_approvals(self, sites: [Site]) -> List<Approval> {
     dates = approval.dates.value
     if rota.whole_days(dates.from, dates.through, site.clock) is some(valid) {
       approvals.push(Approval { site: site.name, valid })
+    } else {
+      empty.push(site.name)
     }
   }
 
-  approvals
+  (approvals, empty)
 }
 
 fn ReaderEntry.duties(self, clock: Zone, wanted: Span) -> List<Duty> {

@@ -94,6 +94,16 @@ test "a period that a site's calendar skips is refused" {
   }
 }
 
+test "a reader has an approval at a site, even if the site's calendar skips its only date" {
+  source = example
+    .replace("America/New_York", "Pacific/Apia")
+    .replace(`"2025-03-15", "through": "2027-03-14"`, `"2011-12-30", "through": "2011-12-30"`)
+  readers = parse(source).readers
+  expect readers[1].approvals.map(approval => approval.site) == ["Lakeside"]
+  expect readers.map(reader => reader.has_approval("Harbor")) == [true, true, true]
+  expect readers.map(reader => reader.has_approval("Lakeside")) == [true, true, false]
+}
+
 test "a timestamp keeps the seconds of its offset" {
   site = parse(example.replace("America/Chicago", "Africa/Monrovia")).sites[1]
   expect site.timestamp(instant("1971-06-07T00:44:30Z")) == "1971-06-07T00:00:00-00:44:30"

@@ -20,6 +20,12 @@ pub data Reader {
   specialties: List<Text>,
   approvals: List<Approval>,
   duties: List<Duty>,
+  empty_approvals: List<Text> = [],  // The sites of any approvals whose only date was skipped.
+}
+
+// Whether the reader has any approval at the site, whatever its dates.
+pub fn Reader.has_approval(self, site: Str) -> Bool {
+  @approvals.any(approval => approval.site == site) or @empty_approvals.has(site)
 }
 
 pub fn Reader.with_approval(self, site: Str, valid: Span) -> Reader {
