@@ -4,7 +4,9 @@
 
 pub module
 
+import ./src/advice
 import ./src/coverage
+import ./src/dating
 import ./src/plan
 import ./src/roster
 import ./src/spans
@@ -33,6 +35,11 @@ pub type Piece = timeline.Piece
 pub type Verdict = verdicts.Verdict
 pub type Window = verdicts.Window
 pub type Cover = verdicts.Cover
+pub type Advice = advice.Advice
+pub type Row = advice.Row
+pub type Kind = advice.Kind
+pub type Dates = dating.Dates
+pub type Gap = advice.Gap
 pub type Invalid = plan.Invalid
 
 // Reads a plan from JSON, in the form that README.md gives.
@@ -48,4 +55,18 @@ pub fn analyze(readers: [Reader], scan: Scan, period: Span) -> Coverage {
   claim same as coverage.analyze
 
   coverage.analyze(readers, scan, period)
+}
+
+// Lists the approvals to add at a site, for the sake of `scans`, which are some or all of its own.
+// With `extend_only`, a reader who has no approval there is left out of the choosing.
+pub fn approvals(
+  readers: [Reader],
+  site: Site,
+  scans: [Scan],
+  extend_only: Bool = false,
+) -> Advice {
+  require every scan in scans { scan.site == site.name }
+  claim same as advice.advise
+
+  advice.advise(readers, site, scans, extend_only)
 }

@@ -25,3 +25,21 @@ test "a caller can build readers without a plan file, and read each kind of answ
 test "a caller can tell why a plan was refused" {
   expect cover.parse("") fails cover.Invalid { message: "must be JSON, but is empty" }
 }
+
+const example: Str = embed "../examples/group.json"
+
+test "a caller can ask which approvals would close a site's gaps" {
+  group = cover.parse(example)
+  harbor = group.sites[0]
+  stat = harbor.scans[0]
+  found = cover.approvals(group.readers, harbor, [stat])
+  expect found.as_written == cover.analyze(group.readers, stat, harbor.period).totals()
+
+  expect found.rows.size == 1
+  row = found.rows[0]
+  expect group.readers[row.reader].name == "Ben Okafor" and row.kind is :extend
+  expect "{row.dates.from} {row.dates.through}" == "2027-03-15 2027-03-16"
+
+  // His hours, from 18:00 to 04:00 at Harbor, are all that Ana's and Cleo's leave out.
+  expect row.left.uncovered == 0 and found.still_uncovered.is_empty()
+}
