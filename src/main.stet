@@ -2,6 +2,7 @@
 import cli
 import io
 import system
+import ./advice
 import ./coverage { Coverage }
 import ./plan { Plan, Site }
 import ./report
@@ -10,12 +11,17 @@ import ./roster { Scan }
 // Finds the hours when scans would have no qualified radiologist to read them in time.
 type Command =
   | gaps(plan: cli.FileOrDash, Options)  // list the spans that are uncovered or fragile
-  | map(plan: cli.FileOrDash, Options)   // name the first reader for every arrival
+  | map(plan: cli.FileOrDash, Options)  // name the first reader for every arrival
+  | approvals(plan: cli.FileOrDash, Options, Choosing)  // say which approvals would close the gaps
 
 data Options {
   site: Text?,     // only this site
   scan: Text?,     // only this kind of scan
   urgency: Text?,  // only this urgency
+}
+
+data Choosing {
+  extend_only: Bool,  // only readers with an approval at the site, of any dates
 }
 
 Command is cli.Cli
@@ -55,12 +61,16 @@ fn Options.selects(self, scan: Scan) -> Bool {
 }
 
 fn run(command: Command) -> Outcome {
-  (file, options) = match command {
-    :gaps(named, given) | :map(named, given) => (named, given)
+  match command {
+    :gaps(file, options) => print_reports(read_plan(file), options, :gaps)
+    :map(file, options) => print_reports(read_plan(file), options, :map)
+    :approvals(file, options, choosing) =>
+      print_approvals(read_plan(file), options, choosing.extend_only)
   }
-
-  print_reports(read_plan(file), options, command)
 }
+
+// Silence would look like full cover.
+fn nothing_chosen() -> Stop { bad_input("no scan in the plan matches those options") }
 
 spec fn Options.finds_gap(self, scans: [Scan], site: Site, group: Plan) -> Bool {
   any scan in scans {
@@ -79,7 +89,9 @@ spec fn is_reported(scan: Scan) -> Bool {
     or any report.map(found) returned text { found.scan == scan and print(text) returned _ }
 }
 
-fn print_reports(group: Plan, options: Options, command: Command) -> Outcome {
+type ScanReport = gaps | map
+
+fn print_reports(group: Plan, options: Options, wanted: ScanReport) -> Outcome {
   // No gap in a chosen scan can hide behind the exit code, and none is made up.
   claim if succeeds {
     if any site in group.sites { options.finds_gap(site.scans, site, group) } {
@@ -109,18 +121,41 @@ fn print_reports(group: Plan, options: Options, command: Command) -> Outcome {
       found = coverage.analyze(group.readers, scan, site.period)
       if found.totals().uncovered > 0 { outcome = :uncovered }
       if has_printed { print("\n") }
-      print(match command {
-        :gaps(_, _) => report.gaps(found, site, group)
-        :map(_, _) => report.map(found, site, group)
+      print(match wanted {
+        :gaps => report.gaps(found, site, group)
+        :map => report.map(found, site, group)
       })
 
       has_printed = true
     }
   }
 
-  // Silence would look like full cover.
-  if not has_printed { fail bad_input("no scan in the plan matches those options") }
+  if not has_printed { fail nothing_chosen() }
   outcome
+}
+
+// The outcome is that of the plan as written, even if the rows would close every gap.
+fn print_approvals(group: Plan, options: Options, extend_only: Bool) -> Outcome {
+  var outcome = Outcome.in_time, has_printed = false
+  for site in group.sites {
+    scans = site.scans.filter(scan => options.selects(scan))
+    if scans.is_empty() { continue }
+    found = advice.advise(group.readers, site, scans, extend_only)
+    if found.as_written.uncovered > 0 { outcome = :uncovered }
+    if has_printed { print("\n") }
+    print(report.approvals(found, site, group))
+    has_printed = true
+  }
+
+  if not has_printed { fail nothing_chosen() }
+  outcome
+}
+
+// `reject_repeats` lets a flag be repeated, and a List of flags would say so in the help.
+fn is_given_twice(flag: Str) -> Bool {
+  words = Env.args()
+  options_end = words.find_where(word => word == "--") else words.size
+  words[..options_end].count(word => word == flag) > 1
 }
 
 fn main() -> u8 {
@@ -132,6 +167,10 @@ fn main() -> u8 {
 
   // If an option's last value won, the gaps of its first would go unreported.
   command = cli.read<Command>("cover", reject_repeats: true) catch e { return cli.report(e) }
+  if is_given_twice("--extend-only") {
+    return cli.report(cli.invalid("cover", "--extend-only was given twice"))
+  }
+
   outcome = run(command) catch stop {
     return io.report(stop.outcome.exit_code, "cover: {system.unquoted_line(stop.message)}")
   }

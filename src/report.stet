@@ -1,7 +1,8 @@
-// Writes a Coverage for people to read. Times are on the site's clock.
+// Writes what the library finds, for people to read. Times are on the site's clock.
 import printf
 import unicode
-import ./coverage { Coverage }
+import ./advice { Advice }
+import ./coverage { Coverage, Totals }
 import ./plan { Plan, Site }
 import ./roster { Scan }
 import ./spans { Span }
@@ -38,6 +39,32 @@ pub fn map(found: Coverage, site: Site, group: Plan) -> Text {
   heading(found) + unicode.format_table(rows, [])
 }
 
+// The approvals to add at a site, and the time that they'd leave uncovered.
+pub fn approvals(found: Advice, site: Site, group: Plan) -> Text {
+  var rows: List<List<Text>> = [
+    ["reader", "approval", "from", "through", "uncovered left", "fragile left"],
+  ]
+  for row in found.rows {
+    rows.push([
+      group.readers[row.reader].name,
+      row.kind.name,
+      "{row.dates.from}",
+      "{row.dates.through}",
+      length(row.left.uncovered),
+      length(row.left.fragile),
+    ])
+  }
+
+  var text = "{printf.replace_control_chars(site.name)}\n{totals_line(found.as_written)}"
+  if rows.size > 1 { text.add(unicode.format_table(rows, [])) }
+  for gap in found.still_uncovered {
+    names = printf.replace_control_chars("{gap.scan.kind}, {gap.scan.urgency}")
+    text.add("still uncovered: {names}, {length(gap.seconds)}\n")
+  }
+
+  text
+}
+
 fn reader_in(window: Window, group: Plan) -> Text {
   name = group.readers[window.reader].name
   if window.role is :backup(_) { "{name} (backup)" } else { name }
@@ -55,9 +82,10 @@ fn title(scan: Scan) -> Text {
   "{names} ({length(scan.timing.reading)} to read, target {length(scan.timing.target)})"
 }
 
-fn heading(found: Coverage) -> Text {
-  totals = found.totals()
-  "{title(found.scan)}\ncovered {length(totals.covered)}, fragile {length(totals.fragile)}, "
+fn heading(found: Coverage) -> Text { "{title(found.scan)}\n{totals_line(found.totals())}" }
+
+fn totals_line(totals: Totals) -> Text {
+  "covered {length(totals.covered)}, fragile {length(totals.fragile)}, "
     + "uncovered {length(totals.uncovered)}\n"
 }
 

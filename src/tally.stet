@@ -47,8 +47,7 @@ pub fn Tally.gaps_closed(self, reader: Size) -> List<Span> {
 pub fn Tally.approve(edit self, reader: Size) {
   seconded = spans.difference(@missed[reader], @gaps_closed(reader))
   @covered = spans.union(@covered + seconded)
-  @in_time = spans.union(@in_time + @missed[reader])
-  @missed[reader] = []
+  @in_time = spans.union(@in_time + replace(edit @missed[reader], []))
 }
 
 pub fn Tally.totals(self) -> Totals {
