@@ -1,8 +1,11 @@
 // These tests run the real main on a simulated machine.
 import json
-import random
+import random { Rng }
+import time { Date }
 import server/scenarios { CommandResult, run_command, start_command, write_file }
+import ./advice_model
 import ./draw
+import ./plan_model { Approval, Group, Section }
 import ./report_model
 
 const example: Str = embed "../examples/group.json"
@@ -453,6 +456,37 @@ test "approvals refuses options that match no scan" with scenarios {
   })
 }
 
+// The rows for a reader who is always on shift, and whose only approval is on `approved`.
+fn rows_near(date: Str, zone: Str, approved: Str) -> List<List<Text>> {
+  ana = candidate("Ana", "00:00", "00:00", [
+    ("Harbor", "\"from\": \"{approved}\", \"through\": \"{approved}\""),
+  ]).replace(all_year, `"from": "0000-01-01", "through": "9999-12-31"`)
+  source =
+    day_plan(date, [ana], site_zone: zone).replace(`"period"`, `"look_ahead_days": 0, "period"`)
+  report_model.cells(run_command("approvals -", input: source).stdout)[3..]
+    .map(row => copy row[..4])
+}
+
+test "a date that the site skipped is never an end, but an approval on it is extended"
+    with scenarios {
+  with_tool(() => {
+    expect rows_near("2011-12-29", "Pacific/Apia", approved: "2011-12-30")
+      == [["Ana", "extend", "2011-12-29", "2011-12-31"]]
+    expect rows_near("2011-12-29", "Pacific/Apia", approved: "2011-12-31")
+      == [["Ana", "extend", "2011-12-29", "2011-12-29"]]
+    expect rows_near("2011-12-29", "Pacific/Apia", approved: "2011-12-29")
+      == [["Ana", "extend", "2011-12-31", "2011-12-31"]]
+  })
+}
+
+test "approvals works at both ends of the calendar" with scenarios {
+  zone = each("UTC", "Etc/GMT-14", "Etc/GMT+12")
+  (date, next) = each(("0000-01-03", "0000-01-04"), ("9999-12-29", "9999-12-30"))
+  with_tool(() => {
+    expect rows_near(date, zone, approved: "2027-01-01") == [["Ana", "extend", date, next]]
+  })
+}
+
 test "a name can't put its own lines or escapes in the approvals" with scenarios {
   name = each("Harbor", "CT head", "stat", "Ben")
   with_tool(() => {
@@ -470,10 +504,8 @@ test "lost output has its own exit code" with scenarios {
   })
 }
 
-test "both reports of a drawn plan, and their exit codes, agree with the model" (seed: Int)
-    with scenarios {
-  var rng = random.new(seed)
-  group = draw.group(edit rng)
+// Some options that match a scan, and the sections that they choose.
+fn drawn_options(edit rng: Rng, group: Group) -> (Text, List<Section>) {
   var sections = group.sections(), options = ""
   chosen = draw.one_of(edit rng, sections)
   if rng.chance(0.3) {
@@ -491,6 +523,14 @@ test "both reports of a drawn plan, and their exit codes, agree with the model" 
     sections.retain(section => section.urgency.name == chosen.urgency.name)
   }
 
+  (options, sections)
+}
+
+test "both reports of a drawn plan, and their exit codes, agree with the model" (seed: Int)
+    with scenarios {
+  var rng = random.new(seed)
+  group = draw.group(edit rng)
+  (options, sections) = drawn_options(edit rng, group)
   with_tool(() => {
     gaps = run_command("gaps -{options}", input: json.encode(group))
     map = run_command("map -{options}", input: json.encode(group))
@@ -507,5 +547,81 @@ test "both reports of a drawn plan, and their exit codes, agree with the model" 
     }
 
     for result in [gaps, map] { expect result.exit_code == exit_code and result.stderr == "" }
+  })
+}
+
+// Without some of their approvals, more readers are worth listing, and more are new.
+fn group_with_lapses(edit rng: Rng) -> Group {
+  var group = draw.group(edit rng)
+  for edit person in group.readers { person.approvals.retain(_ => rng.chance(0.4)) }
+  group
+}
+
+test "the approvals for a drawn plan agree with the model" (seed: Int, extend_only: Bool)
+    with scenarios {
+  set_time_limit(120s)
+  var rng = random.new(seed)
+  group = group_with_lapses(edit rng)
+  (options, sections) = drawn_options(edit rng, group)
+  flag = if extend_only { " --extend-only" } else { "" }
+  with_tool(() => {
+    result = run_command("approvals -{options}{flag}", input: json.encode(group))
+    expect result.stdout.split_text("\n\n").map(block => report_model.cells(block))
+      == sections
+        .chunks_by(section => section.site.name)
+        .map(chosen => advice_model.block(group, chosen, extend_only))
+    expect result.exit_code == run_command("gaps -{options}", input: json.encode(group)).exit_code
+    expect result.stderr == ""
+  })
+}
+
+fn seconds_of(length: Str) -> Int {
+  length.words().list().sum(part => {
+    count = part[..part.size - 1].to_int() else panic("a number")
+    count * if part.ends_with("h") { 3600 } else if part.ends_with("m") { 60 } else { 1 }
+  })
+}
+
+// The uncovered and the fragile time at a site, added up from what `gaps` prints.
+fn left_by_gaps(group: Group, site: Str) -> (Int, Int) {
+  printed = run_command("gaps - --site {site}", input: json.encode(group)).stdout
+  totals = printed.split_text("\n\n").map(section => section.lines()[1].split_text(", ").list())
+  (
+    totals.sum(parts => seconds_of(parts[2].trim_prefix("uncovered "))),
+    totals.sum(parts => seconds_of(parts[1].trim_prefix("fragile "))),
+  )
+}
+
+fn date_of(text: Str) -> Date { Date.parse(text) else panic("a valid date") }
+
+test "gaps bears out each row that's added to the plan, and then no approval helps" (seed: Int)
+    with scenarios {
+  var rng = random.new(seed)
+  written = group_with_lapses(edit rng)
+  with_tool(() => {
+    var group = copy written
+    for block in run_command("approvals -", input: json.encode(group)).stdout.split_text("\n\n") {
+      lines = report_model.cells(block)
+      site = lines[0][0]
+      var left = left_by_gaps(group, site)
+      for row in lines.filter(cells => cells.size == 6 and cells[0] != "reader") {
+        id = group.readers.find_where(person => person.name == row[0]) else panic("a reader")
+        group.readers[id].approvals.push(Approval {
+          site,
+          from: date_of(row[2]),
+          through: date_of(row[3]),
+        })
+
+        said = (seconds_of(row[4]), seconds_of(row[5]))
+        expect said < left
+        left = left_by_gaps(group, site)
+        expect said == left
+      }
+
+      var everyone = copy group
+      always = Approval { site, from: date_of("0000-01-01"), through: date_of("9999-12-31") }
+      for edit person in everyone.readers { person.approvals.push(always) }
+      expect left_by_gaps(everyone, site) == left
+    }
   })
 }

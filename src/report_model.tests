@@ -5,13 +5,13 @@ import ./clock_model { clock }
 import ./plan_model { Answer, Section }
 
 // Splits a section of a report into its lines and cells.
-fn cells(printed: Str) -> List<List<Text>> {
+pub fn cells(printed: Str) -> List<List<Text>> {
   printed.lines().map(
     line => line.split_text("  ").filter(cell => not cell.is_blank()).map(cell => "{cell.trim()}")
   )
 }
 
-fn length(seconds: Int) -> Text {
+pub fn length(seconds: Int) -> Text {
   var parts = List<Text>(), left = seconds
   for (size, unit) in [(3600, "h"), (60, "m"), (1, "s")] {
     if left >= size { parts.push("{left / size}{unit}") }
