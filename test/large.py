@@ -1,9 +1,10 @@
 #!/usr/bin/env python3
-# Runs a year for a large group through the built program, $PROGRAM, and checks that every map's
-# rows divide the year.
+# Runs a year for a large group through the built program, $PROGRAM. It checks that every map's rows
+# divide the year, and that `gaps` bears out the approvals, which have to take under a minute.
 import json
 import os
 import random
+import re
 import subprocess
 
 rng = random.Random(1)
@@ -39,12 +40,20 @@ def reader(n):
     }
 
 
-with open("plan.json", "w") as file:
-    json.dump({"period": year, "sites": sites, "scans": scans, "readers": [reader(n) for n in range(200)]}, file)
+def blocks(command, plan, exit_code, timeout=None):
+    with open("plan.json", "w") as file:
+        json.dump(plan, file)
+    run = subprocess.run([os.environ["PROGRAM"], command, "plan.json"], capture_output=True, text=True, timeout=timeout)
+    assert (run.returncode, run.stderr) == (exit_code, ""), (run.returncode, run.stderr)
+    return run.stdout.split("\n\n")
 
-run = subprocess.run([os.environ["PROGRAM"], "map", "plan.json"], capture_output=True, text=True)
-assert (run.returncode, run.stderr) == (1, ""), (run.returncode, run.stderr)
-maps = run.stdout.split("\n\n")
+
+def seconds(length):
+    return sum(int(part[:-1]) * {"h": 3600, "m": 60, "s": 1}[part[-1]] for part in length.split())
+
+
+plan = {"period": year, "sites": sites, "scans": scans, "readers": [reader(n) for n in range(200)]}
+maps = blocks("map", plan, 1)
 assert len(maps) == len(sites) * len(scans) * len(urgencies)
 for table in maps:
     reached = "2027-01-01T00:00:00-05:00"
@@ -53,3 +62,19 @@ for table in maps:
         assert start == reached, row
         reached = end
     assert reached == "2028-01-01T00:00:00-05:00"
+
+# Every row is added to the plan, and each site's last is compared with `gaps`.
+readers = {person["name"]: person for person in plan["readers"]}
+left = {}
+for block in blocks("approvals", plan, 1, timeout=60):
+    site, _, _, *rows = block.splitlines()
+    for row in rows:
+        name, _, start, end, uncovered, fragile = re.split("  +", row)
+        readers[name]["approvals"].append({"site": site, "from": start, "through": end})
+        left[site] = [seconds(uncovered), seconds(fragile)]
+assert len(left) == len(sites)
+for table in blocks("gaps", plan, 0):
+    site, fragile, uncovered = re.match(r"(.*?),.*\n.*fragile (.*), uncovered (.*)", table).groups()
+    left[site][0] -= seconds(uncovered)
+    left[site][1] -= seconds(fragile)
+assert all(rest == [0, 0] for rest in left.values()), left
