@@ -29,6 +29,19 @@ pub fn Reader.has_approval(self, site: Str) -> Bool {
 }
 
 pub fn Reader.with_approval(self, site: Str, valid: Span) -> Reader {
+  claim result.works_like(self)
+  claim every time: Int {
+    result.is_approved(site, time) == (@is_approved(site, time) or valid.from <= time < valid.until)
+  }
+
+  claim every scan: Scan {
+    every arrival: Instant {
+      if scan.site == site {
+        result.meets(scan, arrival) == @would_meet(valid, scan, arrival)
+      }
+    }
+  }
+
   Reader { ..self, approvals: @approvals + [Approval { site, valid }] }
 }
 
@@ -59,6 +72,30 @@ pub spec fn Reader.may_read(self, scan: Scan, arrival: Int, start: Int) -> Bool 
   @specialties.has(scan.specialty)
     and (every time in start..start + scan.timing.reading { @is_approved(scan.site, time) })
     and any duty in @duties { duty.fits(scan, arrival, start) }
+}
+
+// Whether the reader could meet the target.
+pub spec fn Reader.meets(self, scan: Scan, arrival: Int) -> Bool {
+  any start: Int {
+    @may_read(scan, arrival, start) and start + scan.timing.reading <= arrival + scan.timing.target
+  }
+}
+
+// The same, if they were also approved at the scan's site during `added`.
+pub spec fn Reader.would_meet(self, added: Span, scan: Scan, arrival: Int) -> Bool {
+  opaque
+  @specialties.has(scan.specialty) and any start: Int {
+    (any duty in @duties { duty.fits(scan, arrival, start) })
+      and start + scan.timing.reading <= arrival + scan.timing.target
+      and every time in start..start + scan.timing.reading {
+        @is_approved(scan.site, time) or added.from <= time < added.until
+      }
+  }
+}
+
+// Whether the two have the same specialties and duties, whatever their approvals.
+pub spec fn Reader.works_like(self, other: Reader) -> Bool {
+  identical(@specialties, other.specialties) and identical(@duties, other.duties)
 }
 
 // Every reading that the window offers is one that the rule allows.
@@ -105,6 +142,11 @@ pub fn windows_for(readers: [Reader], scan: Scan) -> List<Window> {
 
 // The arrivals in the period whose target this reader could meet, in order.
 pub fn Reader.timely_arrivals(self, scan: Scan, period: Span) -> List<Span> {
+  claim spans.are_in_order(result) and spans.are_within(result, period)
+  claim every arrival: Instant {
+    spans.is_in_any(result, arrival) == (period.has(arrival) and @meets(scan, arrival))
+  }
+
   spans.union(@windows(0, scan).filter_map(window => window.timely_arrivals(scan.timing, period)))
 }
 

@@ -42,6 +42,12 @@ pub spec fn are_in_order(spans: [Span]) -> Bool {
   }
 }
 
+pub spec fn are_within(spans: [Span], period: Span) -> Bool {
+  every time: Int {
+    if is_in_any(spans, time) { period.from <= time < period.until }
+  }
+}
+
 pub fn any_has(spans: [Span], time: Instant) -> Bool {
   proved require are_in_order(spans)
   claim result == is_in_any(spans, time)
@@ -72,12 +78,39 @@ pub fn union(spans: [Span]) -> List<Span> {
   joined
 }
 
-// The time that's in `spans` and not in `removed`. Both have to be in order.
+// The time that's in `spans` and not in `removed`.
 pub fn difference(spans: [Span], removed: [Span]) -> List<Span> {
+  proved require are_in_order(spans) and are_in_order(removed)
+  claim every time: Int {
+    is_in_any(result, time) == (is_in_any(spans, time) and not is_in_any(removed, time))
+  }
+
+  claim are_in_order(result)
+
   var kept = List<Span>(), next = 0
-  for span in spans {
+  for at, span in spans {
+    invariant 0 <= next <= removed.size and are_in_order(kept)
+    invariant every time: Int {
+      is_in_any(kept, time) == (is_in_any(spans[..at], time) and not is_in_any(removed, time))
+    }
+
+    invariant if at < spans.size {
+      (every done in kept { done.until < spans[at].from })
+        and every passed in removed[..next] { passed.until <= spans[at].from }
+    }
+
     var from = span.from
     while from < span.until {
+      invariant 0 <= next <= removed.size and are_in_order(kept) and span.from <= from <= span.until
+      invariant every time: Int {
+        is_in_any(kept, time)
+          == ((is_in_any(spans[..at], time) or span.from <= time < from)
+            and not is_in_any(removed, time))
+      }
+
+      invariant every done in kept { done.until < from or done.until == from == span.until }
+      invariant every passed in removed[..next] { passed.until <= from }
+
       if next == removed.size or span.until <= removed[next].from {
         kept.push(Span { from, until: span.until })
         from = span.until
@@ -93,4 +126,28 @@ pub fn difference(spans: [Span], removed: [Span]) -> List<Span> {
   kept
 }
 
-pub fn total_seconds(spans: [Span]) -> Int { spans.sum(span => span.seconds()) }
+pub fn total_seconds(spans: [Span]) -> Int {
+  claim result == spans.sum(span => span.until - span.from)
+  claim result >= 0 and (result == 0) == spans.is_empty()
+
+  spans.sum(span => span.seconds())
+}
+
+// Spans that are in order don't overlap, so adding up their lengths counts each second once.
+pub proof fn lengths_count_seconds(spans: [Span], from: Int, until: Int) {
+  require are_in_order(spans) and from <= until
+  require every span in spans { from <= span.from and span.until <= until }
+  claim spans.sum(span => span.until - span.from)
+    == range_list(from, until).count(time => is_in_any(spans, time))
+  decreases spans.size
+
+  if spans.last() is some(last) {
+    spec earlier = spans[..spans.size - 1]
+    lengths_count_seconds(earlier, from, last.from)
+    prove range_list(from, last.from).count(time => is_in_any(spans, time))
+      == range_list(from, last.from).count(time => is_in_any(earlier, time))
+    prove range_list(last.from, last.until).count(time => is_in_any(spans, time))
+      == last.until - last.from
+    prove range_list(last.until, until).count(time => is_in_any(spans, time)) == 0
+  }
+}

@@ -34,6 +34,11 @@ pub fn Window.is_in_time(self, timing: Timing, arrival: Instant) -> Bool {
 
 // The arrivals in the period for which `is_in_time` holds.
 pub fn Window.timely_arrivals(self, timing: Timing, period: Span) -> Span? {
+  claim every arrival: Instant {
+    (result is some(arrivals) and arrivals.has(arrival))
+      == (period.has(arrival) and @is_in_time(timing, arrival))
+  }
+
   quickest = @role.delay() + timing.reading
   if quickest > timing.target or @hours.seconds() < timing.reading { return none }
   from = max(period.from, @hours.from + timing.reading - timing.target)
