@@ -74,6 +74,31 @@ pub spec fn has_gap(readers: [Reader], scan: Scan, period: Span) -> Bool {
   }
 }
 
+// How many people could meet the target, counting no further than two.
+pub spec fn depth(readers: [Reader], scan: Scan, arrival: Int) -> Int {
+  opaque
+
+  claim 0 <= result <= 2
+
+  min(readers.count(reader => reader.meets(scan, arrival)), 2)
+}
+
+pub spec fn level_of(cover: Cover) -> Int {
+  match cover {
+    :uncovered => 0
+    :fragile(_) => 1
+    :covered => 2
+  }
+}
+
+pub spec fn gives_depths(stretches: [Stretch], readers: [Reader], scan: Scan) -> Bool {
+  every stretch in stretches {
+    every arrival in stretch.arrivals.from..stretch.arrivals.until {
+      depth(readers, scan, arrival) == level_of(stretch.cover)
+    }
+  }
+}
+
 // Judges every arrival in the period. Shifts after the period count too, since a scan can wait.
 pub fn analyze(readers: [Reader], scan: Scan, period: Span) -> Coverage {
   claim result.scan == scan and result.period == period
@@ -95,6 +120,12 @@ pub fn analyze(readers: [Reader], scan: Scan, period: Span) -> Coverage {
   claim has_gap(readers, scan, period)
     == any stretch in result.stretches { stretch.cover is :uncovered }
 
+  // The claims about approvals are in these terms, so this ties them to what `gaps` prints.
+  claim gives_depths(result.stretches, readers, scan)
+  claim every totals: Totals {
+    if totals.adds_up(result.stretches) { totals.are_for(readers, scan, period) }
+  }
+
   windows = roster.windows_for(readers, scan)
   pieces = timeline.map_arrivals(windows, scan.timing, period)
   prove every piece in pieces {
@@ -110,6 +141,8 @@ pub fn analyze(readers: [Reader], scan: Scan, period: Span) -> Coverage {
 
   stretches = join_by_cover(pieces, period)
   proof gaps_are_uncovered_stretches(stretches, readers, scan, period)
+  proof stretches_give_depths(stretches, readers, scan)
+  proof totals_count_seconds(stretches, readers, scan, period)
   Coverage { scan, period, pieces, stretches }
 }
 
@@ -164,6 +197,18 @@ pub spec fn Totals.adds_up(self, stretches: [Stretch]) -> Bool {
 
 pub spec fn seconds_in(stretches: [Stretch]) -> Int {
   stretches.sum(stretch => stretch.arrivals.until - stretch.arrivals.from)
+}
+
+// The seconds of the period that are uncovered at depth 0, fragile at 1 or covered at 2.
+pub spec fn seconds_at(level: Int, readers: [Reader], scan: Scan, period: Span) -> Int {
+  opaque
+  range_list(period.from, period.until).count(arrival => depth(readers, scan, arrival) == level)
+}
+
+pub spec fn Totals.are_for(self, readers: [Reader], scan: Scan, period: Span) -> Bool {
+  @uncovered == seconds_at(0, readers, scan, period)
+    and @fragile == seconds_at(1, readers, scan, period)
+    and @covered == seconds_at(2, readers, scan, period)
 }
 
 pub fn Coverage.totals(self) -> Totals {

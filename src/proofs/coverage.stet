@@ -61,3 +61,112 @@ proof fn gaps_are_uncovered_stretches(
     stretch.arrivals.has(stretch.arrivals.from) and period.has(stretch.arrivals.from)
   }
 }
+
+// What `depth` says of the readers one by one.
+pub proof fn depth_counts_people(readers: [Reader], scan: Scan, arrival: Int) {
+  claim (depth(readers, scan, arrival) >= 1)
+    == any id in 0..readers.size { readers[id].meets(scan, arrival) }
+  claim (depth(readers, scan, arrival) == 2) == any id in 0..readers.size {
+    any other in 0..id {
+      readers[id].meets(scan, arrival) and readers[other].meets(scan, arrival)
+    }
+  }
+
+  decreases readers.size
+
+  if not readers.is_empty() {
+    depth_counts_people(readers[..readers.size - 1], scan, arrival)
+  }
+}
+
+proof fn cover_gives_depth(cover: Cover, readers: [Reader], scan: Scan, arrival: Instant) {
+  require counts_readers(cover, readers, scan, arrival)
+  claim depth(readers, scan, arrival) == level_of(cover)
+
+  depth_counts_people(readers, scan, arrival)
+  prove every id: Size {
+    meets_target(readers, id, scan, arrival)
+      == (id < readers.size and readers[id].meets(scan, arrival))
+  }
+}
+
+proof fn stretches_give_depths(stretches: [Stretch], readers: [Reader], scan: Scan) {
+  require every stretch in stretches {
+    every arrival: Instant {
+      if stretch.arrivals.has(arrival) { counts_readers(stretch.cover, readers, scan, arrival) }
+    }
+  }
+
+  claim gives_depths(stretches, readers, scan)
+
+  prove every stretch in stretches {
+    every arrival in stretch.arrivals.from..stretch.arrivals.until {
+      depth(readers, scan, arrival) == level_of(stretch.cover)
+    }
+  } by {
+    cover_gives_depth(stretch.cover, readers, scan, arrival)
+  }
+}
+
+spec fn holders(stretches: [Stretch], time: Int) -> Int {
+  stretches.count(stretch => stretch.arrivals.from <= time < stretch.arrivals.until)
+}
+
+// A stretch's length is the number of seconds that it holds.
+proof fn lengths_count_holders(stretches: [Stretch], period: Span) {
+  require every stretch in stretches {
+    period.from <= stretch.arrivals.from and stretch.arrivals.until <= period.until
+  }
+
+  claim seconds_in(stretches)
+    == range_list(period.from, period.until).sum(time => holders(stretches, time))
+  decreases stretches.size
+
+  if stretches.last() is some(last) {
+    spec earlier = stretches[..stretches.size - 1]
+    lengths_count_holders(earlier, period)
+    spans.lengths_count_seconds([last.arrivals], period.from, period.until)
+    prove every time: Int {
+      holders(stretches, time)
+        == holders(earlier, time) + if spans.is_in_any([last.arrivals], time) { 1 } else { 0 }
+    }
+  }
+}
+
+proof fn stretches_count_seconds(
+  stretches: [Stretch],
+  level: Int,
+  readers: [Reader],
+  scan: Scan,
+  period: Span,
+) {
+  require divides(stretches, period.from, period.until) and gives_depths(stretches, readers, scan)
+  claim seconds_in(stretches.filter(stretch => level_of(stretch.cover) == level))
+    == seconds_at(level, readers, scan, period)
+
+  spec chosen = stretches.filter(stretch => level_of(stretch.cover) == level)
+  prove every stretch in stretches {
+    period.from <= stretch.arrivals.from and stretch.arrivals.until <= period.until
+  } by {
+    prove holders(stretches, stretch.arrivals.from) > 0
+    prove holders(stretches, stretch.arrivals.until - 1) > 0
+  }
+
+  lengths_count_holders(chosen, period)
+  prove every time in period.from..period.until {
+    holders(chosen, time) == if depth(readers, scan, time) == level { 1 } else { 0 }
+  } by {
+    prove holders(stretches, time) == 1
+  }
+}
+
+proof fn totals_count_seconds(stretches: [Stretch], readers: [Reader], scan: Scan, period: Span) {
+  require divides(stretches, period.from, period.until) and gives_depths(stretches, readers, scan)
+  claim every totals: Totals {
+    if totals.adds_up(stretches) { totals.are_for(readers, scan, period) }
+  }
+
+  stretches_count_seconds(stretches, 0, readers, scan, period)
+  stretches_count_seconds(stretches, 1, readers, scan, period)
+  stretches_count_seconds(stretches, 2, readers, scan, period)
+}
