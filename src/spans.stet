@@ -151,3 +151,12 @@ pub proof fn lengths_count_seconds(spans: [Span], from: Int, until: Int) {
     prove range_list(last.until, until).count(time => is_in_any(spans, time)) == 0
   }
 }
+
+pub proof fn ends_are_within(spans: [Span], period: Span) {
+  require are_within(spans, period)
+  claim every span in spans { period.from <= span.from and span.until <= period.until }
+
+  prove every span in spans {
+    is_in_any(spans, span.from) and is_in_any(spans, span.until - 1)
+  }
+}
