@@ -134,8 +134,29 @@ fn print_reports(group: Plan, options: Options, wanted: ScanReport) -> Outcome {
   outcome
 }
 
+spec fn is_advised(site: Site) -> Bool {
+  any report.approvals(_, shown, _) returned text {
+    identical(shown, site) and print(text) returned _
+  }
+}
+
 // The outcome is that of the plan as written, even if the rows would close every gap.
 fn print_approvals(group: Plan, options: Options, extend_only: Bool) -> Outcome {
+  claim if succeeds {
+    if any site in group.sites { options.finds_gap(site.scans, site, group) } {
+      result is :uncovered
+    } else {
+      result is :in_time
+    }
+  }
+
+  // No site with a chosen scan is left out.
+  claim if succeeds {
+    every site in group.sites {
+      if any scan in site.scans { options.selects(scan) } { is_advised(site) }
+    }
+  }
+
   var outcome = Outcome.in_time, has_printed = false
   for site in group.sites {
     scans = site.scans.filter(scan => options.selects(scan))
@@ -161,6 +182,8 @@ fn is_given_twice(flag: Str) -> Bool {
 fn main() -> u8 {
   claim if print_reports returned :in_time { result == 0 }
   claim if print_reports returned :uncovered { result == 1 }
+  claim if print_approvals returned :in_time { result == 0 }
+  claim if print_approvals returned :uncovered { result == 1 }
 
   // A bad plan or a lost report never passes for an answer.
   claim if run failed { result >= 2 }

@@ -94,9 +94,17 @@ fn missed_arrivals(reader: Reader, scan: Scan, period: Span) -> List<Span> {
   spans.difference(possible, reader.timely_arrivals(scan, period))
 }
 
+pub spec fn Tally.has_gain(self, reader: Size) -> Bool {
+  opaque
+  reader < @missed.size and any arrival: Instant {
+    is_in_any(@missed[reader], arrival) and not is_in_any(@covered, arrival)
+  }
+}
+
 // The arrivals whose cover would improve if this reader were approved at all times.
 pub fn Tally.gain(self, reader: Size) -> List<Span> {
   claim are_in_order(result) and are_within(result, @period)
+  claim result.is_empty() != @has_gain(reader)
   claim every readers: List<Reader> {
     if @describes(readers) {
       every arrival: Instant {

@@ -170,3 +170,54 @@ proof fn totals_count_seconds(stretches: [Stretch], readers: [Reader], scan: Sca
   stretches_count_seconds(stretches, 1, readers, scan, period)
   stretches_count_seconds(stretches, 2, readers, scan, period)
 }
+
+pub proof fn gap_has_seconds(readers: [Reader], scan: Scan, period: Span) {
+  require readers.size <= 1 << 56  // So every position is a Size.
+  claim seconds_at(0, readers, scan, period) >= 0
+  claim (seconds_at(0, readers, scan, period) > 0) == has_gap(readers, scan, period)
+
+  prove every arrival: Instant {
+    (depth(readers, scan, arrival) == 0) == counts_readers(:uncovered, readers, scan, arrival)
+  } by {
+    depth_counts_people(readers, scan, arrival)
+    prove every id: Size {
+      meets_target(readers, id, scan, arrival)
+        == (id < readers.size and readers[id].meets(scan, arrival))
+    }
+  }
+
+  prove every arrival: Instant {
+    if period.has(arrival) and depth(readers, scan, arrival) == 0 {
+      seconds_at(0, readers, scan, period) > 0
+    }
+  } by {
+    prove range_list(period.from, period.until)[arrival - period.from] == arrival
+  }
+}
+
+pub proof fn same_approvals_same_cover(one: [Reader], other: [Reader], scan: Scan, period: Span) {
+  require one.size == other.size and every id in 0..one.size {
+    one[id].works_like(other[id]) and every time: Int {
+      one[id].is_approved(scan.site, time) == other[id].is_approved(scan.site, time)
+    }
+  }
+
+  claim every arrival: Int { depth(one, scan, arrival) == depth(other, scan, arrival) }
+  claim every level in 0..3 {
+    seconds_at(level, one, scan, period) == seconds_at(level, other, scan, period)
+  }
+
+  prove every id in 0..one.size {
+    every arrival: Int {
+      one[id].meets(scan, arrival) == other[id].meets(scan, arrival)
+    }
+  } by {
+    roster.more_approval_keeps_arrivals(one[id], other[id], scan)
+    roster.more_approval_keeps_arrivals(other[id], one[id], scan)
+  }
+
+  prove every arrival: Int { depth(one, scan, arrival) == depth(other, scan, arrival) } by {
+    depth_counts_people(one, scan, arrival)
+    depth_counts_people(other, scan, arrival)
+  }
+}

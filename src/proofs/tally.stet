@@ -1,7 +1,7 @@
 part of tally
 
 // The reader is counted for no less than before, and for just as much wherever it matters.
-proof fn approval_deepens(
+pub proof fn approval_deepens(
   readers: [Reader],
   id: Size,
   approved: Reader,
@@ -79,4 +79,11 @@ proof fn depths_add_up(arrivals: [Int], readers: [Reader], scan: Scan) {
   claim arrivals.count(time => depth(readers, scan, time) >= 1)
       + arrivals.count(time => depth(readers, scan, time) == 0)
     == arrivals.size
+}
+
+pub proof fn gain_is_help(tally: Tally, readers: [Reader], id: Size) {
+  require tally.describes(readers)
+  claim tally.has_gain(id) == any arrival: Instant {
+    tally.period.has(arrival) and would_help(readers, id, tally.scan, arrival)
+  }
 }
