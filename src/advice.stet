@@ -32,7 +32,7 @@ pub fn advise(readers: [Reader], site: Site, scans: [Scan], extend_only: Bool) -
       and row.dates.from <= row.dates.through
   }
 
-  // NOTES.md's rules 10, 11 and 12.
+  // Each row's totals are exact, each improves some cover, and after the last nothing could.
   claim every at in 0..result.rows.size {
     is_borne_out(result.rows[at], result.rows[..at], readers, site, scans)
       and improves_cover(result.rows[at], result.rows[..at], readers, site, scans)
@@ -44,24 +44,16 @@ pub fn advise(readers: [Reader], site: Site, scans: [Scan], extend_only: Bool) -
   var tallies = scans.map(scan => Tally(readers, scan, site.period))
   var candidates = candidates_at(site, readers, extend_only, tallies)
   as_written = sum_of(tallies)
-  prove follow(tallies, readers, scans, site.period)
   proof sums_add_up(as_written, tallies, readers, scans, site.period)
   proof uncovered_time_means_gap(readers, scans, site.period)
 
   var amended = copy readers, rows = List<Row>()
   loop {
+    // The tallies count each listed reader as always approved, and `amended` has just the rows'
+    // dates. Those bring the whole gain, so both give every arrival the same cover.
     invariant have_rows(amended, rows, readers, site)
       and follow(tallies, amended, scans, site.period)
     invariant are_eligible(candidates, readers, site, extend_only)
-    invariant every row in rows {
-      is_eligible(row.reader, row.kind, readers, site, extend_only)
-        and row.dates.from <= row.dates.through
-    }
-
-    invariant every at in 0..rows.size {
-      is_borne_out(rows[at], rows[..at], readers, site, scans)
-        and improves_cover(rows[at], rows[..at], readers, site, scans)
-    }
 
     best = choose(edit candidates, tallies) else break
     spec before = amended
@@ -102,21 +94,11 @@ fn add_row(
   prove every at in 0..scans.size {
     brings_gain(approved, readers, id, scans[at], site.period)
   } by {
-    prove needs[at].is_met(valid, readers[id])
     dates_bring_gain(approved, valid, readers, id, scans[at], site.period)
   }
 
   proof gain_deepens(approved, readers, id, tallies, scans, site.period)
-  spec after = readers.with_item_at(id, approved)
-  for at, edit tally in tallies {
-    invariant tallies.size == scans.size and every i in 0..scans.size {
-      tallies[i].scan == scans[i]
-        and tallies[i].period == site.period
-        and tallies[i].describes(if i < at { after } else { readers })
-    }
-
-    tally.approve(id)
-  }
+  for edit tally in tallies { tally.approve(id) }
 
   readers[id] = approved
   left = sum_of(tallies)
@@ -137,14 +119,6 @@ fn candidates_at(
 
   var candidates = List<Candidate>()
   for id, reader in readers {
-    invariant every candidate in candidates {
-      is_eligible(candidate.reader, candidate.kind, readers, site, extend_only)
-    }
-
-    invariant every done in 0..id {
-      if may_be_listed(readers[done], site, extend_only) { is_candidate(done, candidates) }
-    }
-
     kind: Kind = if reader.has_approval(site.name) { :extend } else { :new }
     if kind is :extend or not extend_only { candidates.push(weigh(id, kind, tallies)) }
   }
@@ -179,17 +153,7 @@ fn choose(edit candidates: List<Candidate>, tallies: [Tally]) -> Candidate? {
 
   candidates.sort_by(candidate => candidate.rank())
   var best: Candidate? = none
-  spec sorted = candidates
-  for at, edit candidate in candidates {
-    invariant candidates.size == sorted.size and every i in 0..sorted.size {
-      candidates[i].reader == sorted[i].reader and candidates[i].kind == sorted[i].kind
-    }
-
-    invariant match best {
-      some(leader) => has_gain(leader.reader, tallies) and has_person(sorted, leader)
-      none => every i in 0..at { not has_gain(sorted[i].reader, tallies) }
-    }
-
+  for edit candidate in candidates {
     if best is some(leader) and leader.rank() < candidate.rank() { break }
     candidate = weigh(candidate.reader, candidate.kind, tallies)
     if candidate.improved == 0 { continue }

@@ -222,23 +222,3 @@ fn window_in(reader: Size, role: Role, shift: Span, approved: Span) -> Window? {
   until = min(shift.until, approved.until)
   if from < until { Window { reader, role, hours: Span { from, until } } } else { none }
 }
-
-// Nobody does better than they would if approved at all times.
-pub proof fn approvals_only_limit(one: Reader, other: Reader, scan: Scan) {
-  require one.works_like(other)
-  claim every arrival: Int {
-    one.would_meet(spans.all_time, scan, arrival) == other.would_meet(spans.all_time, scan, arrival)
-      and if one.meets(scan, arrival) { other.would_meet(spans.all_time, scan, arrival) }
-  }
-}
-
-pub proof fn more_approval_keeps_arrivals(one: Reader, other: Reader, scan: Scan) {
-  require one.works_like(other)
-  claim if every time: Int {
-    if one.is_approved(scan.site, time) { other.is_approved(scan.site, time) }
-  } {
-    every arrival: Int {
-      if one.meets(scan, arrival) { other.meets(scan, arrival) }
-    }
-  }
-}

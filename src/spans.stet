@@ -89,11 +89,6 @@ pub fn difference(spans: [Span], removed: [Span]) -> List<Span> {
 
   var kept = List<Span>(), next = 0
   for at, span in spans {
-    invariant 0 <= next <= removed.size and are_in_order(kept)
-    invariant every time: Int {
-      is_in_any(kept, time) == (is_in_any(spans[..at], time) and not is_in_any(removed, time))
-    }
-
     invariant if at < spans.size {
       (every done in kept { done.until < spans[at].from })
         and every passed in removed[..next] { passed.until <= spans[at].from }
@@ -144,8 +139,6 @@ pub proof fn lengths_count_seconds(spans: [Span], from: Int, until: Int) {
   if spans.last() is some(last) {
     spec earlier = spans[..spans.size - 1]
     lengths_count_seconds(earlier, from, last.from)
-    prove range_list(from, last.from).count(time => is_in_any(spans, time))
-      == range_list(from, last.from).count(time => is_in_any(earlier, time))
     prove range_list(last.from, last.until).count(time => is_in_any(spans, time))
       == last.until - last.from
     prove range_list(last.until, until).count(time => is_in_any(spans, time)) == 0

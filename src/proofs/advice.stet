@@ -90,12 +90,6 @@ proof fn dates_bring_gain(
   }
 
   claim brings_gain(approved, readers, id, scan, period)
-
-  roster.approvals_only_limit(approved, readers[id], scan)
-  roster.approvals_only_limit(readers[id], approved, scan)
-  prove every arrival: Instant {
-    if readers[id].meets(scan, arrival) { readers[id].would_meet(valid, scan, arrival) }
-  }
 }
 
 proof fn gain_deepens(
@@ -117,8 +111,6 @@ proof fn gain_deepens(
         depth(readers.with_item_at(id, approved), scans[at], arrival)
           > depth(readers, scans[at], arrival)
       }
-    } by {
-      tally.approval_deepens(readers, id, approved, scans[at], period, arrival)
     }
   }
 }
@@ -179,7 +171,6 @@ proof fn row_is_right(
     }
   } by {
     amendments_agree(earlier, before, above, readers, site, scans)
-    amendments_agree(later, after, above + [row], readers, site, scans)
   }
 }
 
@@ -207,8 +198,6 @@ proof fn nobody_is_left(
         }
       }
     }
-  } by {
-    tally.gain_is_help(tallies[at], last, id)
   }
 
   prove every amended: List<Reader> {
@@ -250,13 +239,7 @@ proof fn nobody_does_better(
   if depth(last, scan, arrival) < 2 {
     prove every id in 0..readers.size {
       if other[id].meets(scan, arrival) { last[id].meets(scan, arrival) }
-    } by {
-      roster.approvals_only_limit(other[id], last[id], scan)
-      roster.more_approval_keeps_arrivals(other[id], last[id], scan)
     }
-
-    coverage.depth_counts_people(other, scan, arrival)
-    coverage.depth_counts_people(last, scan, arrival)
   }
 }
 

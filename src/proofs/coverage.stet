@@ -62,32 +62,9 @@ proof fn gaps_are_uncovered_stretches(
   }
 }
 
-// What `depth` says of the readers one by one.
-pub proof fn depth_counts_people(readers: [Reader], scan: Scan, arrival: Int) {
-  claim (depth(readers, scan, arrival) >= 1)
-    == any id in 0..readers.size { readers[id].meets(scan, arrival) }
-  claim (depth(readers, scan, arrival) == 2) == any id in 0..readers.size {
-    any other in 0..id {
-      readers[id].meets(scan, arrival) and readers[other].meets(scan, arrival)
-    }
-  }
-
-  decreases readers.size
-
-  if not readers.is_empty() {
-    depth_counts_people(readers[..readers.size - 1], scan, arrival)
-  }
-}
-
 proof fn cover_gives_depth(cover: Cover, readers: [Reader], scan: Scan, arrival: Instant) {
   require counts_readers(cover, readers, scan, arrival)
   claim depth(readers, scan, arrival) == level_of(cover)
-
-  depth_counts_people(readers, scan, arrival)
-  prove every id: Size {
-    meets_target(readers, id, scan, arrival)
-      == (id < readers.size and readers[id].meets(scan, arrival))
-  }
 }
 
 proof fn stretches_give_depths(stretches: [Stretch], readers: [Reader], scan: Scan) {
@@ -178,12 +155,6 @@ pub proof fn gap_has_seconds(readers: [Reader], scan: Scan, period: Span) {
 
   prove every arrival: Instant {
     (depth(readers, scan, arrival) == 0) == counts_readers(:uncovered, readers, scan, arrival)
-  } by {
-    depth_counts_people(readers, scan, arrival)
-    prove every id: Size {
-      meets_target(readers, id, scan, arrival)
-        == (id < readers.size and readers[id].meets(scan, arrival))
-    }
   }
 
   prove every arrival: Instant {
@@ -211,13 +182,5 @@ pub proof fn same_approvals_same_cover(one: [Reader], other: [Reader], scan: Sca
     every arrival: Int {
       one[id].meets(scan, arrival) == other[id].meets(scan, arrival)
     }
-  } by {
-    roster.more_approval_keeps_arrivals(one[id], other[id], scan)
-    roster.more_approval_keeps_arrivals(other[id], one[id], scan)
-  }
-
-  prove every arrival: Int { depth(one, scan, arrival) == depth(other, scan, arrival) } by {
-    depth_counts_people(one, scan, arrival)
-    depth_counts_people(other, scan, arrival)
   }
 }

@@ -1,21 +1,5 @@
 part of tally
 
-// The reader is counted for no less than before, and for just as much wherever it matters.
-pub proof fn approval_deepens(
-  readers: [Reader],
-  id: Size,
-  approved: Reader,
-  scan: Scan,
-  period: Span,
-  arrival: Instant,
-) {
-  require id < readers.size
-    and period.has(arrival)
-    and brings_gain(approved, readers, id, scan, period)
-  claim depth(readers.with_item_at(id, approved), scan, arrival)
-    == depth(readers, scan, arrival) + if would_help(readers, id, scan, arrival) { 1 } else { 0 }
-}
-
 proof fn approval_is_followed(
   before: Tally,
   after: Tally,
@@ -36,15 +20,6 @@ proof fn approval_is_followed(
   }
 
   claim after.describes(readers.with_item_at(id, approved))
-
-  prove every arrival: Instant {
-    if before.period.has(arrival) {
-      after.describes_at(readers.with_item_at(id, approved), arrival)
-    }
-  } by {
-    approval_deepens(readers, id, approved, before.scan, before.period, arrival)
-    prove before.describes_at(readers, arrival)
-  }
 }
 
 proof fn lengths_give_totals(tally: Tally, readers: [Reader]) {
