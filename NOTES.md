@@ -1,7 +1,11 @@
 # Notes
 
 ## Open questions for the owner
-None.
+- Should leave that begins in the middle of a long shift be accepted? Take a Friday to Monday shift,
+  and leave from Saturday. The ticket on leave says that a shift that began before the leave keeps its
+  hours. But it also has every pattern except the leave's dates, and rule 9 forbids counting on a
+  reader right through such a date. The ticket doesn't name that rule, so it stands: the plan is
+  refused until the Friday is on leave or excepted too. Leave from the Monday is accepted.
 
 ## Rules that must always hold
 1. Nobody is counted on for a scan unless they have its specialty, and are approved at its site for
@@ -15,16 +19,19 @@ None.
 6. Shifts follow the reader's own clock, and approvals the site's, also when the clocks change.
 7. A plan is refused unless every zone is a known name that has a `/`, or is exactly `UTC`.
 8. A plan is refused unless every `except` date lies in `from` to `through` of at least one of that
-   reader's patterns, under `shifts` or `backup`.
+   reader's patterns, under `shifts` or `backup`. Of a `leave` entry, at least one date has to.
 9. No shift that is counted runs right through a date that its own pattern excepts. A plan is refused
    if such a date is after the starting date, and before the ending date, of a shift that isn't
    cancelled. Those are the plan's dates, on the reader's calendar. Times of day play no part, even
    if the clocks skip from before a shift's `end` to the next midnight, as Nuuk's do each spring.
+   A pattern excepts the dates in its `except`, and those of its reader's `leave`.
 10. If the approvals that `approvals` lists are added to the plan, down to any row, the totals from
     `gaps` add up to exactly what that row says.
 11. Every row improves some arrival's cover.
 12. After the last row, no further approval could improve any chosen arrival's cover. With
     `--extend-only`, that goes for the readers whom it allows.
+13. Nobody is counted on for a shift, or for hours on call, that would start on a date of their leave.
+14. One reader's leave changes nobody else's hours.
 
 ## Other rules
 - A backup arrangement is hours in which a radiologist is on call, with the time that a call-out
@@ -45,6 +52,9 @@ None.
 - If several people would finish together, one on shift is named before a backup, and then the one
   who is listed first.
 - A time that the clocks skip comes at the moment that they jump.
+- `leave` and `except` go by the date on which the plan starts a shift, even if the clocks skip from
+  before its `start` to the next date.
+- A reader with no patterns can't have any `leave` entries.
 - A plan is refused if it has an unknown or repeated field, or names a site, scan, urgency or zone
   that doesn't exist. Names and specialties have to match exactly. A specialty that nobody has is
   just uncovered.
