@@ -495,6 +495,131 @@ test "a name can't put its own lines or escapes in the approvals" with scenarios
   })
 }
 
+// A `day_plan` with a longer period.
+fn period_plan(from: Str, through: Str, readers: [Text]) -> Text {
+  period = `"period": {"from": "`
+  day_plan(through, readers).replace(period + through, period + from)
+}
+
+// Gives leave to a `reader` or a `candidate`. Each entry is its `from` and its `through`.
+fn on_leave(person: Str, entries: [(Str, Str)]) -> Text {
+  listed = entries.map(((from, through)) => "\{\"from\": \"{from}\", \"through\": \"{through}\"}")
+  person.replace(`"approvals"`, "\"leave\": [{listed.join(", ")}], \"approvals\"")
+}
+
+fn expect_uncovered(command: Str, source: Str, stdout: Str) {
+  with_tool(() => {
+    expect run_command("{command} -", input: source) == CommandResult { exit_code: 1, stdout }
+  })
+}
+
+test "leave cancels that reader's shifts from its first date through its last" with scenarios {
+  ana = on_leave(reader("Ana", days), [("2027-01-12", "2027-01-13")])
+  ben = on_leave(reader("Ben", days), [])
+  expected = """
+    Harbor, CT head, stat (20m to read, target 1h)
+    covered 24h 40m 2s, fragile 24h 40m 2s, uncovered 46h 39m 56s
+    from                       before                     length       cover      depends on
+    2027-01-11T00:00:00-05:00  2027-01-11T07:20:00-05:00  7h 20m       uncovered
+    2027-01-11T19:40:01-05:00  2027-01-12T07:20:00-05:00  11h 39m 59s  uncovered
+    2027-01-12T07:20:00-05:00  2027-01-12T19:40:01-05:00  12h 20m 1s   fragile    Ben
+    2027-01-12T19:40:01-05:00  2027-01-13T07:20:00-05:00  11h 39m 59s  uncovered
+    2027-01-13T07:20:00-05:00  2027-01-13T19:40:01-05:00  12h 20m 1s   fragile    Ben
+    2027-01-13T19:40:01-05:00  2027-01-14T07:20:00-05:00  11h 39m 59s  uncovered
+    2027-01-14T19:40:01-05:00  2027-01-15T00:00:00-05:00  4h 19m 59s   uncovered
+
+    """
+  expect_uncovered("gaps", period_plan("2027-01-11", "2027-01-14", [ana, ben]), expected)
+}
+
+test "leave cancels hours on call too, but not the night that runs into it" with scenarios {
+  working = reader("Ana", days.replace("20:00", "16:00"), backup: nights.replace("08:00", "06:00"))
+  ana = on_leave(working, [("2027-01-12", "2027-01-12")])
+  expected = """
+    Harbor, CT head, stat (20m to read, target 1h)
+    covered 0m, fragile 18h 10m 2s, uncovered 29h 49m 58s
+    from                       before                     cover      first reader  turnaround
+    2027-01-12T00:00:00-05:00  2027-01-12T05:25:01-05:00  fragile    Ana (backup)  35m
+    2027-01-12T05:25:01-05:00  2027-01-13T07:20:00-05:00  uncovered  Ana           26h 54m 59s down to 1h 1s
+    2027-01-13T07:20:00-05:00  2027-01-13T15:40:01-05:00  fragile    Ana           1h down to 20m
+    2027-01-13T15:40:01-05:00  2027-01-13T19:35:00-05:00  uncovered  Ana (backup)  4h 54m 59s down to 1h 1s
+    2027-01-13T19:35:00-05:00  2027-01-14T00:00:00-05:00  fragile    Ana (backup)  1h down to 35m
+
+    """
+  expect_uncovered("map", period_plan("2027-01-12", "2027-01-13", [ana]), expected)
+}
+
+test "leave is on the reader's own calendar" with scenarios {
+  working = reader("Ben", days.replace("20:00", "14:00"), zone: "Australia/Sydney")
+  ben = on_leave(working, [("2027-01-12", "2027-01-12")])
+  expected = """
+    Harbor, CT head, stat (20m to read, target 1h)
+    covered 0m, fragile 6h 20m 1s, uncovered 41h 39m 59s
+    from                       before                     length      cover      depends on
+    2027-01-11T00:00:00-05:00  2027-01-12T15:20:00-05:00  39h 20m     uncovered
+    2027-01-12T15:20:00-05:00  2027-01-12T21:40:01-05:00  6h 20m 1s   fragile    Ben
+    2027-01-12T21:40:01-05:00  2027-01-13T00:00:00-05:00  2h 19m 59s  uncovered
+
+    """
+  expect_uncovered("gaps", period_plan("2027-01-11", "2027-01-12", [ben]), expected)
+}
+
+test "approvals asks for no dates on which a reader is on leave" with scenarios {
+  ana = on_leave(candidate("Ana", "08:00", "20:00", []), [("2027-01-10", "2027-01-20")])
+  ben = on_leave(candidate("Ben", "08:00", "20:00", []), [("2027-01-11", "2027-01-12")])
+  expected = """
+    Harbor
+    covered 0m, fragile 0m, uncovered 96h
+    reader  approval  from        through     uncovered left  fragile left
+    Ben     new       2027-01-13  2027-01-14  71h 19m 58s     24h 40m 2s
+    still uncovered: CT head, stat, 71h 19m 58s
+
+    """
+  expect_uncovered("approvals", period_plan("2027-01-11", "2027-01-14", [ana, ben]), expected)
+}
+
+test "leave may overlap, come in any order, and run beyond the patterns" with scenarios {
+  ana = on_leave(reader("Ana", excepting(days, ["2027-12-26", "2027-12-29"])), [
+    ("2027-12-29", "2028-01-09"),
+    ("2027-12-28", "2027-12-30"),
+    ("2027-07-01", "2027-07-14"),
+  ])
+  expected = """
+    Harbor, CT head, stat (20m to read, target 1h)
+    covered 0m, fragile 12h 20m 1s, uncovered 131h 39m 59s
+    from                       before                     length        cover      depends on
+    2027-12-26T00:00:00-05:00  2027-12-27T07:20:00-05:00  31h 20m       uncovered
+    2027-12-27T07:20:00-05:00  2027-12-27T19:40:01-05:00  12h 20m 1s    fragile    Ana
+    2027-12-27T19:40:01-05:00  2028-01-01T00:00:00-05:00  100h 19m 59s  uncovered
+
+    """
+  expect_uncovered("gaps", period_plan("2027-12-26", "2027-12-31", [ana]), expected)
+}
+
+test "leave may last to the end of the calendar" with scenarios {
+  ana = on_leave(reader("Ana", days), [("2027-01-12", "9999-12-31")])
+  expected = """
+    Harbor, CT head, stat (20m to read, target 1h)
+    covered 0m, fragile 12h 20m 1s, uncovered 35h 39m 59s
+    from                       before                     length       cover      depends on
+    2027-01-11T00:00:00-05:00  2027-01-11T07:20:00-05:00  7h 20m       uncovered
+    2027-01-11T07:20:00-05:00  2027-01-11T19:40:01-05:00  12h 20m 1s   fragile    Ana
+    2027-01-11T19:40:01-05:00  2027-01-13T00:00:00-05:00  28h 19m 59s  uncovered
+
+    """
+  expect_uncovered("gaps", period_plan("2027-01-11", "2027-01-12", [ana]), expected)
+}
+
+test "leave whose dates are backwards is refused" with scenarios {
+  ana = on_leave(reader("Ana", days), [("2027-01-13", "2027-01-12")])
+  with_tool(() => {
+    expect_bad_plan(
+      period_plan("2027-01-11", "2027-01-14", [ana]),
+      "\"readers[0].leave[0]\": `through` is before `from`",
+    )
+  })
+}
+
 test "lost output has its own exit code" with scenarios {
   command = each("gaps", "approvals")
   with_tool(() => {

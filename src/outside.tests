@@ -43,3 +43,12 @@ test "a caller can ask which approvals would close a site's gaps" {
   // His hours, from 18:00 to 04:00 at Harbor, are all that Ana's and Cleo's leave out.
   expect row.left.uncovered == 0 and found.still_uncovered.is_empty()
 }
+
+test "a caller's plan follows the leave" {
+  leave = `"leave": [{"from": "2027-03-01", "through": "2027-03-31"}]`
+  group = cover.parse(example.replace(`"specialties"`, leave + `, "specialties"`))
+  harbor = group.sites[0]
+  expect cover.analyze(group.readers, harbor.scans[0], harbor.period).stretches
+    == [Stretch { arrivals: harbor.period, cover: :uncovered }]
+  expect cover.approvals(group.readers, harbor, harbor.scans).rows.is_empty()
+}

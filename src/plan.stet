@@ -7,7 +7,7 @@ import unicode
 import zone { Zone }
 import ./coverage
 import ./roster { Approval, Duty, Reader, Scan }
-import ./rota { Pattern }
+import ./rota { Dates, Pattern }
 import ./spans { Instant, Span }
 import ./verdicts { Cover, Role, Timing }
 
@@ -43,7 +43,6 @@ data PlanFile is Json {
   readers: List<ReaderEntry>,
 } where not sites.is_empty() and not scans.is_empty(), "needs at least one site and one scan"
 
-data Dates { from: Date, through: Date } where from <= through, "`through` is before `from`"
 data SiteEntry { name: Name, zone: Text, scans: Names? }
 
 data ScanEntry { name: Name, specialty: Name, urgencies: List<UrgencyEntry> }
@@ -58,6 +57,7 @@ data ReaderEntry {
   approvals: List<ApprovalEntry>,
   shifts: List<DutyEntry> = [],
   backup: List<BackupEntry> = [],
+  leave: List<Dates> = [],
 }
 
 data ApprovalEntry { site: Name, dates: Flat<Dates> }
@@ -242,9 +242,10 @@ fn ReaderEntry.dated_approvals(self, sites: [Site]) -> (List<Approval>, List<Tex
 }
 
 fn ReaderEntry.duties(self, clock: Zone, wanted: Span) -> List<Duty> {
-  @shifts.map(shift => shift.duty(:shift, clock, wanted)) + @backup.map(
-    backup => backup.duty.value.duty(:backup(seconds(backup.call_out_minutes)), clock, wanted)
-  )
+  @shifts.map(shift => shift.duty(:shift, @leave, clock, wanted)) + @backup.map(backup => {
+    role = Role.backup(seconds(backup.call_out_minutes))
+    backup.duty.value.duty(role, @leave, clock, wanted)
+  })
 }
 
 fn PlanFile.check_limits(self, reader: Str, duty: DutyEntry) {
@@ -305,18 +306,19 @@ fn ReaderEntry.bad_except(self, date: Date, reason: Str) -> Invalid {
   Invalid { message: "{@name}: the `except` date {date} {reason}" }
 }
 
-fn DutyEntry.duty(self, role: Role, clock: Zone, wanted: Span) -> Duty {
+fn DutyEntry.duty(self, role: Role, leave: [Dates], clock: Zone, wanted: Span) -> Duty {
   claim every scan: Scan {
     every arrival: Instant {
       every start: Int {
         if wanted.from <= arrival {
           result.fits(scan, arrival, start)
-            == (@fits(role, clock, scan, arrival, start)
+            == (@fits(role, leave, clock, scan, arrival, start)
               and start + scan.timing.reading <= wanted.until)
         }
       }
     }
   }
 
-  Duty { role, shifts: @pattern.value.shifts(clock, wanted), sites: @sites, urgencies: @urgencies }
+  shifts = @pattern.value.shifts(leave, clock, wanted)
+  Duty { role, shifts, sites: @sites, urgencies: @urgencies }
 }

@@ -47,6 +47,7 @@ test "a plan may use all the optional fields together" {
     `"except": ["2027-03-13"], "ends_days_later": 1, "sites": ["Harbor"], "urgencies": ["stat"]`
   source = example
     .replace(`"18:00"`, `"07:00", ` + limits)
+    .replace(`"Ana Ruiz"`, `"Ana Ruiz", "leave": [{"from": "2027-04-05", "through": "2027-04-18"}]`)
     .replace(`"period"`, `"look_ahead_days": 0, "period"`)
   expect parse(source).readers[0].duties[0].shifts.map(shift => shift.until)
     == [
@@ -270,6 +271,18 @@ test "an `except` date may be at either end of a range, but not a day beyond it"
   expect answer.starts_with(
     if is_in_range { "accepted" } else { "Ana Ruiz: the `except` date {date} is outside" }
   )
+}
+
+// Why the example is refused once Cleo, who is only a backup, has leave with these fields.
+fn leave_refusal(fields: Str) -> Text {
+  refusal(`"Cleo Shah"`, "\"Cleo Shah\", \"leave\": [\{{fields}}]")
+}
+
+test "leave with a missing or an unknown field is refused" {
+  expect leave_refusal(`"from": "2027-04-05"`) == `"readers[2].leave[0].through": is needed`
+  expect leave_refusal(`"through": "2027-04-05"`) == `"readers[2].leave[0].from": is needed`
+  expect leave_refusal(`"from": "2027-04-05", "through": "2027-04-18", "site": "Harbor"`)
+    == `"readers[2].leave[0]": line 34: the name at column 86 isn't allowed here`
 }
 
 test "a plan with no sites or scans, or a scan with no urgencies, is refused" {

@@ -63,6 +63,7 @@ spec fn approve_alike(entries: [ApprovalEntry], approvals: [Approval], sites: [S
 spec fn DutyEntry.fits(
   self,
   role: Role,
+  leave: [Dates],
   clock: Zone,
   scan: Scan,
   arrival: Int,
@@ -71,7 +72,7 @@ spec fn DutyEntry.fits(
   opaque
   is_within(@sites, scan.site) and is_within(@urgencies, scan.urgency) and any date: Date {
     any shift: Span {
-      @pattern.value.has_shift(date, shift, clock)
+      @pattern.value.has_shift(leave, date, shift, clock)
         and roster.fits_shift(shift, role, scan, arrival, start)
     }
   }
@@ -110,9 +111,10 @@ spec fn ReaderEntry.keeps_days_off(self) -> Bool {
 spec fn ReaderEntry.may_read(self, sites: [Site], scan: Scan, arrival: Int, start: Int) -> Bool {
   opaque
   clock = tzdata.load(@zone) else return false
-  is_on_shift = any shift in @shifts { shift.fits(:shift, clock, scan, arrival, start) }
+  is_on_shift = any shift in @shifts { shift.fits(:shift, @leave, clock, scan, arrival, start) }
   is_on_call = any backup in @backup {
-    backup.duty.value.fits(:backup(backup.call_out_minutes * 60), clock, scan, arrival, start)
+    role = Role.backup(backup.call_out_minutes * 60)
+    backup.duty.value.fits(role, @leave, clock, scan, arrival, start)
   }
 
   @specialties.has(scan.specialty)

@@ -9,6 +9,15 @@ part proofs/rota
 pub type Weekday = mon | tue | wed | thu | fri | sat | sun
 pub type ClockTime = TimeOfDay where it.ms == 0, "can't have a fraction of a second"
 
+// Both are included.
+pub data Dates { from: Date, through: Date } where from <= through, "`through` is before `from`"
+
+pub spec fn is_among(ranges: [Dates], date: Date) -> Bool {
+  any range in ranges {
+    range.from.day_number() <= date.day_number() <= range.through.day_number()
+  }
+}
+
 // A shift that repeats. Its dates and weekdays are those on which it starts.
 pub data Pattern {
   from: Date,
@@ -89,20 +98,25 @@ spec fn Pattern.days_later(self) -> Int {
   if @ends_days_later is some(given) { Int(given) } else if @end <= @start { 1 } else { 0 }
 }
 
+// A pattern excepts its reader's leave, on top of its own dates.
+spec fn Pattern.excepts(self, leave: [Dates], date: Date) -> Bool {
+  @except.has(date) or is_among(leave, date)
+}
+
 // Whether a shift starts on this date, and isn't cancelled.
-spec fn Pattern.has_start(self, date: Date) -> Bool {
+spec fn Pattern.has_start(self, leave: [Dates], date: Date) -> Bool {
   @from.day_number() <= date.day_number() <= @through.day_number()
     and (if @days is some(days) {
       any day in days { Int(day) + 1 == date.weekday() }
     } else {
       true
     })
-    and not @except.has(date)
+    and not @excepts(leave, date)
 }
 
 // The rule for a pattern: is `shift` the whole of one that it starts on this date?
-pub spec fn Pattern.has_shift(self, date: Date, shift: Span, clock: Zone) -> Bool {
-  @has_start(date)
+pub spec fn Pattern.has_shift(self, leave: [Dates], date: Date, shift: Span, clock: Zone) -> Bool {
+  @has_start(leave, date)
     and shift.from == comes_at(LocalTime { date, time: @start }, :last, clock)
     and shift.until == match date.plus_days(@days_later()) {
       some(end_date) => comes_at(LocalTime { date: end_date, time: @end }, :first, clock)
@@ -112,7 +126,8 @@ pub spec fn Pattern.has_shift(self, date: Date, shift: Span, clock: Zone) -> Boo
 
 // Whether a shift starts on `start`, before the date, and ends on a date after it.
 spec fn Pattern.runs_through(self, start: Date, date: Date) -> Bool {
-  @has_start(start) and start.day_number() < date.day_number() < start.day_number() + @days_later()
+  @has_start([], start)
+    and start.day_number() < date.day_number() < start.day_number() + @days_later()
 }
 
 // No shift runs right through a date that the pattern excepts.
@@ -126,19 +141,19 @@ pub spec fn Pattern.keeps_days_off(self) -> Bool {
 pub const max_offset_days = 8
 
 // Lists the shifts that overlap `wanted`, and cuts them off at its end.
-pub fn Pattern.shifts(self, clock: Zone, wanted: Span) -> List<Span> {
+pub fn Pattern.shifts(self, leave: [Dates], clock: Zone, wanted: Span) -> List<Span> {
   // No shift is made up, and none is lost.
   claim every shift in result {
     any date: Date {
       any whole: Span {
-        @has_shift(date, whole, clock) and is_cut(shift, whole, wanted)
+        @has_shift(leave, date, whole, clock) and is_cut(shift, whole, wanted)
       }
     }
   }
 
   claim every date: Date {
     every whole: Span {
-      if @has_shift(date, whole, clock) and whole.overlaps(wanted) {
+      if @has_shift(leave, date, whole, clock) and whole.overlaps(wanted) {
         any shift in result { is_cut(shift, whole, wanted) }
       }
     }
@@ -148,12 +163,12 @@ pub fn Pattern.shifts(self, clock: Zone, wanted: Span) -> List<Span> {
   last = min(@through.day_number(), utc_day(wanted.until) + max_offset_days)
   prove every date: Date {
     every whole: Span {
-      if @has_shift(date, whole, clock) and whole.overlaps(wanted) {
+      if @has_shift(leave, date, whole, clock) and whole.overlaps(wanted) {
         first <= date.day_number() <= last
       }
     }
   } by {
-    shift_is_near_its_date(self, date, whole, clock)
+    shift_is_near_its_date(self, leave, date, whole, clock)
   }
 
   var shifts = List<Span>()
@@ -161,14 +176,14 @@ pub fn Pattern.shifts(self, clock: Zone, wanted: Span) -> List<Span> {
     invariant every date: Date {
       every whole: Span {
         if first <= date.day_number() < day
-            and @has_shift(date, whole, clock)
+            and @has_shift(leave, date, whole, clock)
             and whole.overlaps(wanted) {
           any shift in shifts { is_cut(shift, whole, wanted) }
         }
       }
     }
 
-    whole = @shift_on(Date.from_day_number(day), clock) else continue
+    whole = @shift_on(leave, Date.from_day_number(day), clock) else continue
     if whole.overlaps(wanted) {
       shifts.push(Span { from: whole.from, until: min(whole.until, wanted.until) })
     }
@@ -195,11 +210,12 @@ fn Pattern.nights(self) -> Int {
   @ends_days_later else if @start < @end { 0 } else { 1 }
 }
 
-fn Pattern.shift_on(self, date: Date, clock: Zone) -> Span? {
+fn Pattern.shift_on(self, leave: [Dates], date: Date, clock: Zone) -> Span? {
   proved require @from.day_number() <= date.day_number() <= @through.day_number()
-  claim every shift: Span { @has_shift(date, shift, clock) == (result == shift) }
+  claim every shift: Span { @has_shift(leave, date, shift, clock) == (result == shift) }
 
   if not @has_weekday_of(date) or @except.has(date) { return none }
+  if leave.any(dates => dates.from <= date <= dates.through) { return none }
   from = instants_of(LocalTime { date, time: @start }, clock).latest
   until = match date.plus_days(@nights()) {
     some(end_date) => instants_of(LocalTime { date: end_date, time: @end }, clock).earliest
@@ -246,7 +262,7 @@ pub fn Pattern.worked_day_off(self) -> WorkedDayOff? {
     last = min(@through.day_number(), date.day_number() - 1)
     for day in first..last + 1 {
       invariant every start: Date {
-        if first <= start.day_number() < day { not @has_start(start) }
+        if first <= start.day_number() < day { not @has_start([], start) }
       }
 
       shift_start = Date.from_day_number(day)

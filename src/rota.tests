@@ -5,6 +5,8 @@ import ./draw
 
 fn date(text: Str) -> Date { Date.parse(text) else panic("a valid date") }
 
+fn dates_of(from: Str, through: Str) -> Dates { Dates { from: date(from), through: date(through) } }
+
 fn daily(from: Str, through: Str, start: Str, end: Str) -> Pattern {
   Pattern {
     from: date(from),
@@ -23,9 +25,10 @@ fn worked(
   place: Str,
   from: Str = "2027-01-01",
   through: Str = "2027-12-31",
+  leave: [Dates] = [],
 ) -> List<Text> {
   wanted = whole_days(date(from), date(through), clock("UTC")) else panic("dates in order")
-  pattern.shifts(clock(place), wanted).map(shift => in_utc(shift))
+  pattern.shifts(leave, clock(place), wanted).map(shift => in_utc(shift))
 }
 
 test "weekdays and exceptions go by the local date on which a shift starts" {
@@ -143,6 +146,13 @@ test "a shift's ending date is the one in the plan, even if the clocks skip its 
   expect worked(pattern, "America/Nuuk") == ["03-27 01:30 to 03-28 01:00"]
 }
 
+test "leave goes by a shift's starting date in the plan, even if the clocks skip its start" {
+  night = daily("2027-03-27", "2027-03-27", "23:30", "06:00")
+  expect worked(night, "America/Nuuk", leave: [dates_of("2027-03-27", "2027-03-27")]).is_empty()
+  expect worked(night, "America/Nuuk", leave: [dates_of("2027-03-28", "2027-03-28")])
+    == ["03-28 01:00 to 03-28 07:00"]
+}
+
 table ClockChange    | place: Str            | date: Str    | jump_minutes: Int {
   forward            | "America/New_York"    | "2027-03-14" | 60
   back               | "Europe/London"       | "2027-10-31" | -60
@@ -182,7 +192,7 @@ fn expect_model_shifts(edit rng: random.Rng, place: Zone, near: Date) {
   for _ in 0..5 {
     ends = rng.sample(edges, 2).sorted()
     wanted = spans.between(ends[0], ends[1]) else continue
-    expect pattern.shifts(place, wanted)
+    expect pattern.shifts([], place, wanted)
       == all
         .filter(shift => shift.from < wanted.until and wanted.from < shift.until)
         .map(shift => Span { ..shift, until: min(shift.until, wanted.until) })

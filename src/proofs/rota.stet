@@ -7,8 +7,14 @@ proof fn comes_near_its_date(local: LocalTime, showing: Showing, clock: Zone) {
     < (day + 1 + max_offset_days) * 86_400
 }
 
-proof fn shift_is_near_its_date(pattern: Pattern, date: Date, shift: Span, clock: Zone) {
-  require pattern.has_shift(date, shift, clock)
+proof fn shift_is_near_its_date(
+  pattern: Pattern,
+  leave: [Dates],
+  date: Date,
+  shift: Span,
+  clock: Zone,
+) {
+  require pattern.has_shift(leave, date, shift, clock)
   claim shift.from > (date.day_number() - max_offset_days) * 86_400
   claim shift.until < (date.day_number() + pattern.nights() + 1 + max_offset_days) * 86_400
 
