@@ -620,6 +620,16 @@ test "leave whose dates are backwards is refused" with scenarios {
   })
 }
 
+test "leave with the wrong year is refused" with scenarios {
+  ana = on_leave(reader("Ana", days), [("2027-01-11", "2027-01-11"), ("2026-01-12", "2026-01-13")])
+  with_tool(() => {
+    expect_bad_plan(
+      period_plan("2027-01-11", "2027-01-14", [ana]),
+      "Ana: the `leave` from 2026-01-12 is outside `from` to `through` of all their patterns",
+    )
+  })
+}
+
 test "lost output has its own exit code" with scenarios {
   command = each("gaps", "approvals")
   with_tool(() => {

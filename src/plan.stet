@@ -93,7 +93,9 @@ fn PlanFile.plan(self) -> Plan {
   }
 
   claim if succeeds {
-    every reader in @readers { reader.excepts_in_range() and reader.keeps_days_off() }
+    every reader in @readers {
+      reader.excepts_in_range() and reader.leave_in_range() and reader.keeps_days_off()
+    }
   }
 
   check_distinct("sites", @sites.map(site => site.name))
@@ -207,13 +209,16 @@ fn time_that_matters(sites: [Site], look_ahead_days: u32) -> Span {
 fn PlanFile.reader(self, entry: ReaderEntry, sites: [Site], wanted: Span) -> Reader {
   claim if succeeds { entry.describes(result, sites, wanted) }
   claim if succeeds { is_allowed_zone(entry.zone) }
-  claim if succeeds { entry.excepts_in_range() and entry.keeps_days_off() }
+  claim if succeeds {
+    entry.excepts_in_range() and entry.leave_in_range() and entry.keeps_days_off()
+  }
 
   clock = clock_of(entry.name, entry.zone)
   (approvals, empty_approvals) = entry.dated_approvals(sites)
   for shift in entry.shifts { @check_limits(entry.name, shift) }
   for backup in entry.backup { @check_limits(entry.name, backup.duty.value) }
   entry.check_except_dates()
+  entry.check_leave_dates()
   entry.check_long_shifts()
 
   duties = entry.duties(clock, wanted)
@@ -291,6 +296,18 @@ fn ReaderEntry.check_except_dates(self) {
   }
 }
 
+// Leave may run beyond the patterns, but if it misses them all, its year is probably wrong.
+fn ReaderEntry.check_leave_dates(self) {
+  claim succeeds == @leave_in_range()
+
+  patterns = @patterns()
+  for dates in @leave {
+    if not patterns.any(pattern => pattern.overlaps(dates)) {
+      fail @bad_leave(dates.from, "is outside `from` to `through` of all their patterns")
+    }
+  }
+}
+
 fn ReaderEntry.check_long_shifts(self) {
   claim succeeds == @keeps_days_off()
 
@@ -304,6 +321,10 @@ fn ReaderEntry.check_long_shifts(self) {
 
 fn ReaderEntry.bad_except(self, date: Date, reason: Str) -> Invalid {
   Invalid { message: "{@name}: the `except` date {date} {reason}" }
+}
+
+fn ReaderEntry.bad_leave(self, from: Date, reason: Str) -> Invalid {
+  Invalid { message: "{@name}: the `leave` from {from} {reason}" }
 }
 
 fn DutyEntry.duty(self, role: Role, leave: [Dates], clock: Zone, wanted: Span) -> Duty {

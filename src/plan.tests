@@ -285,6 +285,20 @@ test "leave with a missing or an unknown field is refused" {
     == `"readers[2].leave[0]": line 34: the name at column 86 isn't allowed here`
 }
 
+test "leave needs one date in a pattern's range, whatever the pattern's days" {
+  (from, through, is_in_range) = each(
+    ("2026-12-20", "2027-01-01", true),
+    ("2027-12-31", "2028-01-09", true),
+    ("0000-01-01", "9999-12-31", true),
+    ("2027-01-13", "2027-01-13", true),
+    ("0000-01-01", "2026-12-31", false),
+    ("2028-01-01", "9999-12-31", false),
+  )
+  expect leave_refusal("\"from\": \"{from}\", \"through\": \"{through}\"").starts_with(
+    if is_in_range { "accepted" } else { "Cleo Shah: the `leave` from {from} is outside" }
+  )
+}
+
 test "a plan with no sites or scans, or a scan with no urgencies, is refused" {
   var rng = random.new(1)
   group = draw.group(edit rng)

@@ -100,6 +100,15 @@ spec fn ReaderEntry.excepts_in_range(self) -> Bool {
   }
 }
 
+// Each entry of leave has a date in the range of one of the reader's patterns.
+spec fn ReaderEntry.leave_in_range(self) -> Bool {
+  every dates in @leave {
+    any date: Date {
+      not date.is_before(dates.from) and not date.is_after(dates.through) and @has_in_range(date)
+    }
+  }
+}
+
 spec fn ReaderEntry.keeps_days_off(self) -> Bool {
   every pattern: Pattern {
     if @has_pattern(pattern) { pattern.keeps_days_off() }

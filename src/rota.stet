@@ -198,6 +198,11 @@ pub spec fn is_cut(shift: Span, whole: Span, wanted: Span) -> Bool {
     and wanted.from < shift.until
 }
 
+// Whether any of the dates is in `from` to `through`.
+pub fn Pattern.overlaps(self, dates: Dates) -> Bool {
+  @from <= dates.through and dates.from <= @through
+}
+
 // The dates from `from` to `through`, as whole days in UTC, where no date is skipped.
 pub fn Pattern.range_in_utc(self) -> Span {
   Span {
