@@ -6,7 +6,7 @@
 import time { Date, TimeOfDay }
 import tzdata
 import zone { Zone }
-import ./rota { Pattern }
+import ./rota { Dates, Pattern }
 import ./spans { Span }
 
 pub const quarter = 15 * 60
@@ -40,6 +40,12 @@ pub fn start_of(date: Date, place: Zone) -> Int { first_reaches(place, date.day_
 
 pub fn end_of(date: Date, place: Zone) -> Int {
   first_reaches(place, (date.day_number() + 1) * day)
+}
+
+// The pattern, with every date of the leave typed into its `except`.
+pub fn with_leave(pattern: Pattern, leave: [Dates]) -> Pattern {
+  away = leave.flat_map(dates => dates.from.through(dates.through))
+  Pattern { ..pattern, except: pattern.except + away }
 }
 
 // The faces at which each of the pattern's shifts starts and ends, in order.

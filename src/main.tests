@@ -630,6 +630,45 @@ test "leave with the wrong year is refused" with scenarios {
   })
 }
 
+test "leave that begins in the middle of a long shift, or of backup hours, is refused"
+    with scenarios {
+  from = each("2027-01-16", "2027-01-17")
+  working = each(reader("Ana", weekends), reader("Ana", days, backup: weekends))
+  source = day_plan(each("2027-01-17", "2027-07-06"), [on_leave(working, [(from, "2027-01-31")])])
+  message = "Ana: the `leave` from {from} begins in the middle of a shift, but leave cancels only "
+    + "a shift that starts on one of its dates. This one starts on 2027-01-15"
+  with_tool(() => expect_bad_plan(source, message))
+}
+
+test "either leave or `except` may cancel the long shift that the other falls in" with scenarios {
+  ana = each(
+    on_leave(reader("Ana", excepting(weekends, ["2027-01-15"])), [("2027-01-16", "2027-01-31")]),
+    on_leave(reader("Ana", excepting(weekends, ["2027-01-16"])), [("2027-01-11", "2027-01-15")]),
+    on_leave(reader("Ana", weekends), [("2027-01-16", "2027-01-31"), ("2027-01-15", "2027-01-15")]),
+  )
+  expected = """
+    Harbor, CT head, stat (20m to read, target 1h)
+    covered 0m, fragile 0m, uncovered 24h
+    from                       before                     length  cover      depends on
+    2027-01-16T00:00:00-05:00  2027-01-17T00:00:00-05:00  24h     uncovered
+
+    """
+  expect_uncovered("gaps", day_plan("2027-01-16", [ana]), expected)
+}
+
+test "a long shift that ends on the first date of leave keeps its hours" with scenarios {
+  ana = on_leave(reader("Ana", weekends), [("2027-01-18", "2027-01-31")])
+  expected = """
+    Harbor, CT head, stat (20m to read, target 1h)
+    covered 0m, fragile 7h 40m 1s, uncovered 16h 19m 59s
+    from                       before                     length       cover      depends on
+    2027-01-18T00:00:00-05:00  2027-01-18T07:40:01-05:00  7h 40m 1s    fragile    Ana
+    2027-01-18T07:40:01-05:00  2027-01-19T00:00:00-05:00  16h 19m 59s  uncovered
+
+    """
+  expect_uncovered("gaps", day_plan("2027-01-18", [ana]), expected)
+}
+
 test "lost output has its own exit code" with scenarios {
   command = each("gaps", "approvals")
   with_tool(() => {

@@ -312,10 +312,15 @@ fn ReaderEntry.check_long_shifts(self) {
   claim succeeds == @keeps_days_off()
 
   for pattern in @patterns() {
-    found = pattern.worked_day_off() else continue
-    reason =
-      "is in the middle of a shift, but `except` cancels only a shift that starts on that date"
-    fail @bad_except(found.date, "{reason}. This one starts on {found.shift_start}")
+    found = pattern.worked_day_off(@leave) else continue
+    which = "This one starts on {found.shift_start}"
+    if pattern.except.has(found.date) {
+      rule = "`except` cancels only a shift that starts on that date"
+      fail @bad_except(found.date, "is in the middle of a shift, but {rule}. {which}")
+    }
+
+    rule = "leave cancels only a shift that starts on one of its dates"
+    fail @bad_leave(found.date, "begins in the middle of a shift, but {rule}. {which}")
   }
 }
 

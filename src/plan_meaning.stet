@@ -111,7 +111,7 @@ spec fn ReaderEntry.leave_in_range(self) -> Bool {
 
 spec fn ReaderEntry.keeps_days_off(self) -> Bool {
   every pattern: Pattern {
-    if @has_pattern(pattern) { pattern.keeps_days_off() }
+    if @has_pattern(pattern) { pattern.keeps_days_off(@leave) }
   }
 }
 

@@ -125,15 +125,17 @@ pub spec fn Pattern.has_shift(self, leave: [Dates], date: Date, shift: Span, clo
 }
 
 // Whether a shift starts on `start`, before the date, and ends on a date after it.
-spec fn Pattern.runs_through(self, start: Date, date: Date) -> Bool {
-  @has_start([], start)
+spec fn Pattern.runs_through(self, leave: [Dates], start: Date, date: Date) -> Bool {
+  @has_start(leave, start)
     and start.day_number() < date.day_number() < start.day_number() + @days_later()
 }
 
 // No shift runs right through a date that the pattern excepts.
-pub spec fn Pattern.keeps_days_off(self) -> Bool {
-  every date in @except {
-    every start: Date { not @runs_through(start, date) }
+pub spec fn Pattern.keeps_days_off(self, leave: [Dates]) -> Bool {
+  every date: Date {
+    every start: Date {
+      if @excepts(leave, date) { not @runs_through(leave, start, date) }
+    }
   }
 }
 
@@ -236,45 +238,55 @@ fn Pattern.has_weekday_of(self, date: Date) -> Bool {
 
 pub data WorkedDayOff { date: Date, shift_start: Date }
 
-// Finds an `except` date in the middle of a shift that isn't cancelled.
-pub fn Pattern.worked_day_off(self) -> WorkedDayOff? {
+// Finds the first date, in `except` or the leave, that's in the middle of a shift that isn't
+// cancelled.
+pub fn Pattern.worked_day_off(self, leave: [Dates]) -> WorkedDayOff? {
   claim match result {
-    some(found) => @except.has(found.date) and @runs_through(found.shift_start, found.date)
-    none => @keeps_days_off()
+    some(found) =>
+      @excepts(leave, found.date) and @runs_through(leave, found.shift_start, found.date)
+    none => @keeps_days_off(leave)
   }
+
+  if @nights() < 2 { return none }
 
   // With any weekday at all, each search below ends within a week, however long the shifts are.
   if @days is some(days) and days.is_empty() { return none }
 
   // A shift that runs through any day off runs through the first one after its start. So only the
   // dates since the previous day off need trying, and none of those is cancelled.
-  days_off = @except.sorted_by(date => date.day_number())
+  single_days = @except.map(date => Dates { from: date, through: date })
+  time_off = (single_days + leave).sorted_by(dates => dates.from.day_number())
   var untried: Int = @from.day_number()
-  for at, date in days_off {
+  for at, dates in time_off {
     invariant @from.day_number() <= untried
-    invariant every done in days_off[..at] { done.day_number() < untried }
-    invariant every day_off in @except {
+    invariant every done in time_off[..at] { done.through.day_number() < untried }
+    invariant every day_off: Date {
       every start: Date {
-        if start.day_number() < untried { not @runs_through(start, day_off) }
+        if @excepts(leave, day_off) and start.day_number() < untried {
+          not @runs_through(leave, start, day_off)
+        }
       }
     }
 
-    prove every day_off in @except {
-      day_off.day_number() < untried or date.day_number() <= day_off.day_number()
+    date = dates.from
+    prove every day_off: Date {
+      if @excepts(leave, day_off) {
+        day_off.day_number() < untried or date.day_number() <= day_off.day_number()
+      }
     }
 
     first = max(untried, date.day_number() - @nights() + 1)
     last = min(@through.day_number(), date.day_number() - 1)
     for day in first..last + 1 {
       invariant every start: Date {
-        if first <= start.day_number() < day { not @has_start([], start) }
+        if first <= start.day_number() < day { not @has_start(leave, start) }
       }
 
       shift_start = Date.from_day_number(day)
       if @has_weekday_of(shift_start) { return WorkedDayOff { date, shift_start } }
     }
 
-    untried = max(untried, date.day_number() + 1)
+    untried = max(untried, dates.through.day_number() + 1)
   }
 
   none

@@ -118,8 +118,28 @@ test "a day off is found in the middle of a shift just when the model finds one,
         if ((chosen >> at) & 1) == 1 { pattern.except += [day_off, day_off] }
       }
 
-      expect pattern.worked_day_off().map(found => found.date)
+      expect pattern.worked_day_off([]).map(found => found.date)
         == pattern.except.filter(day_off => clock_model.is_mid_shift(day_off, pattern)).min()
+    }
+  }
+}
+
+test "leave is found in the middle of a shift just when the model finds it, in a small world" {
+  dates = date("2027-01-14").through(date("2027-01-19"))
+  ranges = dates.flat_map(from => from.through(dates[5]).map(through => Dates { from, through }))
+  days: List<Weekday>? = each(none, [:fri], [:thu, :sat, :mon])
+  pattern = Pattern {
+    ..daily("2027-01-15", "2027-01-17", "17:00", "08:00"),
+    days,
+    except: [dates[each(0..4)]],
+    ends_days_later: u32(each(1..5)),
+  }
+
+  for one in ranges {
+    for another in ranges {
+      typed_out = clock_model.with_leave(pattern, [one, another])
+      expect pattern.worked_day_off([one, another]).map(found => found.date)
+        == typed_out.except.filter(day_off => clock_model.is_mid_shift(day_off, typed_out)).min()
     }
   }
 }
@@ -131,7 +151,7 @@ test "a day off is found in a shift that outlasts the calendar" {
     ends_days_later: 4_294_967_295,
   }
 
-  expect endless.worked_day_off()
+  expect endless.worked_day_off([])
     == WorkedDayOff { date: date("9999-12-31"), shift_start: endless.from }
 }
 
@@ -142,7 +162,7 @@ test "a shift's ending date is the one in the plan, even if the clocks skip its 
     except: [date("2027-03-27")],
   }
 
-  expect pattern.worked_day_off() is none
+  expect pattern.worked_day_off([]) is none
   expect worked(pattern, "America/Nuuk") == ["03-27 01:30 to 03-28 01:00"]
 }
 
