@@ -3,8 +3,8 @@
 import format { Flat }
 import random { Rng }
 import time { Date, TimeOfDay }
-import ./plan_model { Approval, Dates, Duty, Group, Kind, Person, Site, Urgency }
-import ./rota { Pattern, Weekday }
+import ./plan_model { Approval, Duty, Group, Kind, Person, Site, Urgency }
+import ./rota { Dates, Pattern, Weekday }
 
 pub fn date_near(edit rng: Rng, date: Date, earliest: Int, latest: Int) -> Date {
   Date.from_day_number(date.day_number() + rng.between(earliest, latest))
@@ -30,6 +30,15 @@ pub fn pattern_near(edit rng: Rng, date: Date) -> Pattern {
     end,
     ends_days_later: if rng.chance(0.3) { u32(rng.between(fewest_days, 4)) } else { none },
   }
+}
+
+// Half of the time there's none.
+pub fn leave_near(edit rng: Rng, date: Date) -> List<Dates> {
+  if rng.chance(0.5) { return [] }
+  List.filled_by(rng.between(1, 3), _ => {
+    from = date_near(edit rng, date, -6, 4)
+    Dates { from, through: date_near(edit rng, from, 0, 3) }
+  })
 }
 
 const zones: List<Text> = [
@@ -92,10 +101,11 @@ fn person(edit rng: Rng, name: Str, sites: [Text], date: Date) -> Person {
     approvals: sites.flat_map(site => approvals(edit rng, site, date)),
     shifts: List.filled_by(rng.below(3), _ => duty(edit rng, sites, date, is_backup: false)),
     backup: List.filled_by(rng.below(3), _ => duty(edit rng, sites, date, is_backup: true)),
+    leave: leave_near(edit rng, date),
   }
 }
 
-// A plan for a day or two, near a change of the clocks. Its `except` dates may have slips.
+// A plan for a day or two, near a change of the clocks. Its days off may have slips.
 pub fn unchecked_group(edit rng: Rng) -> Group {
   date = Date.parse(one_of(edit rng, changes)) else panic("a valid date")
   from = date_near(edit rng, date, -1, 0)
@@ -117,7 +127,9 @@ pub fn unchecked_group(edit rng: Rng) -> Group {
 pub fn group(edit rng: Rng) -> Group {
   var drawn = unchecked_group(edit rng)
   for edit reader in drawn.readers {
-    while reader.slips().first() is some(slip) {
+    loop {
+      while reader.bad_leave().first() is some(bad) { reader.leave.retain(dates => dates != bad) }
+      slip = reader.slips().first() else break
       for edit shift in reader.shifts { shift.pattern.value.except.retain(date => date != slip) }
       for edit backup in reader.backup { backup.pattern.value.except.retain(date => date != slip) }
     }

@@ -313,7 +313,7 @@ test "a plan with no sites or scans, or a scan with no urgencies, is refused" {
   expect parse(json.encode(emptied)) fails Invalid { message } and message.ends_with(reason)
 }
 
-test "a drawn plan is refused just when an `except` date is a slip, whatever its period" (
+test "a drawn plan is refused just when an `except` date or leave is a slip, whatever its period" (
   seed: Int,
 ) {
   var rng = random.new(seed)
@@ -321,12 +321,14 @@ test "a drawn plan is refused just when an `except` date is a slip, whatever its
     var group = draw.unchecked_group(edit rng)
     if rng.chance(0.5) {
       date = draw.date_near(edit rng, group.period.from, -1000, 1000)
-      group.period = plan_model.Dates { from: date, through: date }
+      group.period = Dates { from: date, through: date }
     }
 
-    slips = group.readers.flat_map(
-      reader => reader.slips().map(date => "{reader.name}: the `except` date {date} ")
-    )
+    slips = group.readers.flat_map(reader => {
+      reader.slips().map(date => "{reader.name}: the `except` date {date} ")
+        + reader.bad_leave().map(dates => "{reader.name}: the `leave` from {dates.from} ")
+    })
+
     if slips.is_empty() {
       expect parse(json.encode(group)) succeeds
     } else {
@@ -344,7 +346,7 @@ test "no accepted plan has a shift that lasts all through one of its own days of
     for id, person in group.readers {
       place = clock_model.clock(person.zone)
       for at, duty in person.shifts + person.backup {
-        for date in duty.pattern.value.except {
+        for date in clock_model.with_leave(duty.pattern.value, person.leave).except {
           from = clock_model.start_of(date, place)
           until = clock_model.end_of(date, place)
           expect not plan.readers[id].duties[at].shifts.any(
@@ -353,6 +355,30 @@ test "no accepted plan has a shift that lasts all through one of its own days of
         }
       }
     }
+  }
+}
+
+test "leave takes away just the shifts that start on it, and nobody else's" (seed: Int) {
+  var rng = random.new(seed)
+  group = draw.group(edit rng)
+  without = parse(json.encode(group)).readers
+  for id in 0..group.readers.size {
+    var changed = copy group
+    added = draw.leave_near(edit rng, group.period.from)
+    changed.readers[id].leave += added
+    if not changed.readers[id].bad_leave().is_empty() { continue }
+
+    place = clock_model.clock(group.readers[id].zone)
+    var expected = copy without
+    for dates in added {
+      from = clock_model.start_of(dates.from, place)
+      until = clock_model.end_of(dates.through, place)
+      for edit duty in expected[id].duties {
+        duty.shifts.retain(shift => shift.from < from or until <= shift.from)
+      }
+    }
+
+    expect parse(json.encode(changed)).readers == expected
   }
 }
 

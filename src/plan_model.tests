@@ -4,7 +4,7 @@ import format { Flat }
 import json { Json }
 import time { Date }
 import ./clock_model { clock, quarter }
-import ./rota { Pattern }
+import ./rota { Dates, Pattern }
 
 pub data Group {
   period: Dates,
@@ -16,7 +16,6 @@ pub data Group {
 
 pub Group is Json
 
-pub data Dates { from: Date, through: Date }
 pub data Site { name: Text, zone: Text, scans: List<Text>? }
 pub data Kind { name: Text, specialty: Text, urgencies: List<Urgency> }
 pub data Urgency { name: Text, reading_minutes: Int, target_minutes: Int }
@@ -28,6 +27,7 @@ pub data Person {
   approvals: List<Approval>,
   shifts: List<Duty>,
   backup: List<Duty>,
+  leave: List<Dates>,
 }
 
 pub data Approval { site: Text, from: Date, through: Date }
@@ -39,15 +39,32 @@ pub data Duty {
   call_out_minutes: Int?,
 }
 
+fn Person.patterns(self) -> List<Pattern> { (@shifts + @backup).map(duty => duty.pattern.value) }
+
+fn Person.has_in_range(self, date: Date) -> Bool {
+  @patterns().any(pattern => pattern.from.through(pattern.through).has(date))
+}
+
+fn Person.is_mid_shift(self, date: Date, pattern: Pattern) -> Bool {
+  clock_model.is_mid_shift(date, clock_model.with_leave(pattern, @leave))
+}
+
 // The `except` dates for which a plan is refused.
 pub fn Person.slips(self) -> List<Date> {
-  patterns = (@shifts + @backup).map(duty => duty.pattern.value)
-  in_range = patterns.flat_map(pattern => pattern.from.through(pattern.through))
-  patterns.flat_map(
+  @patterns().flat_map(
     pattern => pattern.except.filter(
-      date => not in_range.has(date) or clock_model.is_mid_shift(date, pattern)
+      date => not @has_in_range(date) or @is_mid_shift(date, pattern)
     )
   )
+}
+
+// The entries of leave for which a plan is refused.
+pub fn Person.bad_leave(self) -> List<Dates> {
+  @leave.filter(entry => {
+    dates = entry.from.through(entry.through)
+    not dates.any(date => @has_in_range(date))
+      or dates.any(date => @patterns().any(pattern => @is_mid_shift(date, pattern)))
+  })
 }
 
 // What one section of a report is about.
@@ -95,7 +112,8 @@ fn Person.readings(self, section: Section, second: Int) -> List<Reading> {
     if not is_within(duty.sites, section.site.name) { continue }
     if not is_within(duty.urgencies, section.urgency.name) { continue }
     is_backup = duty.call_out_minutes is not none
-    for shift in clock_model.all_shifts(duty.pattern.value, clock(@zone)) {
+    pattern = clock_model.with_leave(duty.pattern.value, @leave)
+    for shift in clock_model.all_shifts(pattern, clock(@zone)) {
       for asked in shift.from + second..shift.until by quarter {
         start = asked + (duty.call_out_minutes else 0) * 60
         during = List.filled_by(length / quarter, i => start + i * quarter) + [start + length - 1]

@@ -196,14 +196,15 @@ test "each kind of change happens near its date" {
     == change.jump_minutes * 60
 }
 
-// Draws a pattern and a wanted span around `near`, and compares them with the model.
+// Draws a pattern, leave and a wanted span around `near`, and compares them with the model.
 fn expect_model_shifts(edit rng: random.Rng, place: Zone, near: Date) {
   var pattern = draw.pattern_near(edit rng, near)
   if rng.chance(0.2) {
     pattern.end = pattern.end.plus(Duration.from_seconds(rng.below(900)))
   }
 
-  all = clock_model.all_shifts(pattern, place)
+  leave = draw.leave_near(edit rng, near)
+  all = clock_model.all_shifts(clock_model.with_leave(pattern, leave), place)
 
   // The wanted span often begins or ends within a second of where a shift does.
   midnight = near.start_of_day().seconds()
@@ -212,7 +213,7 @@ fn expect_model_shifts(edit rng: random.Rng, place: Zone, near: Date) {
   for _ in 0..5 {
     ends = rng.sample(edges, 2).sorted()
     wanted = spans.between(ends[0], ends[1]) else continue
-    expect pattern.shifts([], place, wanted)
+    expect pattern.shifts(leave, place, wanted)
       == all
         .filter(shift => shift.from < wanted.until and wanted.from < shift.until)
         .map(shift => Span { ..shift, until: min(shift.until, wanted.until) })
