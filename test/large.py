@@ -1,6 +1,8 @@
 #!/usr/bin/env python3
 # Runs a year for a large group through the built program, $PROGRAM. It checks that every map's rows
 # divide the year, and that `gaps` bears out the approvals, which have to take under a minute.
+# Then it checks that leave gives the same map as typing its dates into every `except`.
+import datetime
 import json
 import os
 import random
@@ -78,3 +80,17 @@ for table in blocks("gaps", plan, 0):
     left[site][0] -= seconds(uncovered)
     left[site][1] -= seconds(fragile)
 assert all(rest == [0, 0] for rest in left.values()), left
+
+
+def fortnight():
+    first = datetime.date(2027, 1, 1) + datetime.timedelta(rng.randrange(352))
+    return [str(first + datetime.timedelta(n)) for n in range(14)]
+
+
+on_leave, typed_out = [], []
+for person in plan["readers"]:
+    away = [fortnight() for _ in range(4)]
+    on_leave.append({**person, "leave": [{"from": dates[0], "through": dates[-1]} for dates in away]})
+    duties = {role: [{**duty, "except": sum(away, [])} for duty in person[role]] for role in ["shifts", "backup"]}
+    typed_out.append({**person, **duties})
+assert blocks("map", {**plan, "readers": on_leave}, 1) == blocks("map", {**plan, "readers": typed_out}, 1)
