@@ -83,6 +83,11 @@ fn PlanFile.plan(self) -> Plan {
   }
 
   claim if succeeds {
+    time_that_matters(result.sites, @look_ahead_days) returns needed
+      and needed.until == result.horizon
+  }
+
+  claim if succeeds {
     are_distinct(@sites.map(site => site.name))
       and are_distinct(@readers.map(reader => reader.name))
   }

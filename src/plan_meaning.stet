@@ -223,3 +223,79 @@ pub proof fn look_ahead_keeps_cover(
     counts_as_written(PlanFile { ..file, look_ahead_days }, other, at, scan, arrival, id)
   }
 }
+
+// Whether this time lies in one of the duty's shifts that starts on no date of the leave. It asks
+// for the shifts as if there were no leave, so as not to share the rule that cancels them.
+spec fn DutyEntry.is_worked(self, leave: [Dates], clock: Zone, from: Int, until: Int) -> Bool {
+  opaque
+  any date: Date {
+    any shift: Span {
+      @pattern.value.has_shift([], date, shift, clock)
+        and shift.from <= from
+        and until <= shift.until
+        and every dates in leave { date.is_before(dates.from) or date.is_after(dates.through) }
+    }
+  }
+}
+
+spec fn ReaderEntry.is_at_work(self, from: Int, until: Int) -> Bool {
+  opaque
+  clock = tzdata.load(@zone) else return false
+  (any shift in @shifts { shift.is_worked(@leave, clock, from, until) })
+    or any backup in @backup { backup.duty.value.is_worked(@leave, clock, from, until) }
+}
+
+// Nobody is counted on for a shift, or for hours on call, that would start during their leave.
+pub proof fn leave_is_not_worked(
+  file: PlanFile,
+  plan: Plan,
+  at: Size,
+  scan: Scan,
+  arrival: Instant,
+  id: Size,
+  start: Int,
+) {
+  require file.describes(plan) and plan.judges(at, scan, arrival)
+  require id < plan.readers.size and plan.readers[id].may_read(scan, arrival, start)
+  claim file.readers[id].is_at_work(start, start + scan.timing.reading)
+
+  prove file.readers[id].may_read(plan.sites, scan, arrival, start)
+
+  reads_at_work(file.readers[id], plan.sites, scan, arrival, start)
+}
+
+proof fn reads_at_work(entry: ReaderEntry, sites: [Site], scan: Scan, arrival: Int, start: Int) {
+  require entry.may_read(sites, scan, arrival, start)
+  claim entry.is_at_work(start, start + scan.timing.reading)
+
+  if tzdata.load(entry.zone) is some(clock) {
+    prove every duty: DutyEntry {
+      every role: Role {
+        if duty.fits(role, entry.leave, clock, scan, arrival, start) {
+          duty.is_worked(entry.leave, clock, start, start + scan.timing.reading)
+        }
+      }
+    }
+  }
+}
+
+// A reader may do just the same readings, whatever leave or other change the rest are given.
+pub proof fn leave_keeps_others_hours(
+  file: PlanFile,
+  readers: List<ReaderEntry>,
+  one: Plan,
+  other: Plan,
+  at: Size,
+  scan: Scan,
+  arrival: Instant,
+  id: Size,
+) {
+  require file.plan() returns made and identical(made, one)
+  require PlanFile { ..file, readers }.plan() returns remade and identical(remade, other)
+  require id < file.readers.size and id < readers.size and identical(file.readers[id], readers[id])
+  require one.judges(at, scan, arrival)
+  claim every start: Int {
+    one.readers[id].may_read(scan, arrival, start)
+      == other.readers[id].may_read(scan, arrival, start)
+  }
+}
