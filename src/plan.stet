@@ -278,7 +278,7 @@ fn ReaderEntry.patterns(self) -> List<Pattern> {
   @shifts.map(shift => shift.pattern.value) + @backup.map(backup => backup.duty.value.pattern.value)
 }
 
-// A date needn't cancel anything, so that one list of leave can go on all of a reader's patterns.
+// A date needn't cancel anything, so that one list of dates can go on all of a reader's patterns.
 fn ReaderEntry.check_except_dates(self) {
   claim succeeds == @excepts_in_range()
 
