@@ -259,8 +259,6 @@ pub proof fn leave_is_not_worked(
   require id < plan.readers.size and plan.readers[id].may_read(scan, arrival, start)
   claim file.readers[id].is_at_work(start, start + scan.timing.reading)
 
-  prove file.readers[id].may_read(plan.sites, scan, arrival, start)
-
   reads_at_work(file.readers[id], plan.sites, scan, arrival, start)
 }
 
