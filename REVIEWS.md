@@ -72,3 +72,55 @@ These follow the rules as written, but could hurt a planner. Each has the scan a
 - The year for 200 readers, also with a pattern for every shift, approvals by the week or the day, and
   dates from year 0 to 9999. The slowest run took 24 s. The plain year took 5 to 7 s for each command
   on this machine, where README.md says about 2 s, and a few for `approvals`.
+
+## 2027-01-08, of bc63802 (a second look at the same code)
+
+No new bug was found. The bug in names, above, is still there. `"Νίκος"` and `"ΝΙΚΟΣ"` also pass for
+two people, since Greek drops its accents in capitals. So do `"A. Ruiz"` and `"A.Ruiz"`, and
+`"山田 太郎"` and `"山田太郎"`. NOTES.md doesn't clearly rule those out, so they belong with case 5.
+
+### For the owner to decide
+
+These follow the rules as written too, and have the scan above. Cases 7 to 11 can report cover that
+isn't there, with no warning.
+
+7. **One weekend, entered with its first and last dates, is four shifts.** Ana works from Friday 17:00
+   to Monday 08:00, entered as `from` 2027-04-02, `through` 2027-04-05, `ends_days_later` 3, and no
+   `days`. A shift starts on each date, and they overlap. So she's counted on for all 48 hours of
+   Tuesday and Wednesday, with exit code 0. One night, entered with both its dates, is two nights.
+8. **5 pm typed as `05:00` makes a 20-hour shift.** From `09:00` to `05:00`, 3h 39m 59s of a day are
+   uncovered. To `17:00`, 15h 39m 59s are.
+9. **An `except` date on the wrong pattern cancels nothing.** Ana has a pattern for each quarter, and
+   2027-04-05 is excepted in the first quarter's. She's counted on for 12h 20m 1s of that day.
+10. **`Etc/GMT-5` is five hours ahead of UTC, not behind.** Given to a New York reader in January, it
+    moves her day shift by ten hours, so she's counted on through the night. README.md warns only
+    that these zones have no summer time.
+11. **Two people can cover any number of sites at once.** With two readers on 24-hour shifts, each of
+    20 sites is `covered 24h`. Workload is settled as out of scope, but the reports don't say so.
+12. **`approvals` can lead with a new approval that isn't needed.** Four readers with lapsed approvals
+    work 06:00 to 14:00 or 13:00 to 21:00, two on each. A fifth, never approved, works 07:00 to 19:00.
+    The fifth is the first row, though `--extend-only` reaches the same totals with just the four.
+13. **Unbroken time on call has a gap every day.** Backup hours from 08:00 to 08:00 daily, with a
+    30-minute call-out, leave 07:10:01 to 07:50 uncovered, since Ana hands over to herself.
+
+### What was tried
+
+- 1,500 drawn plans with periods of up to 44 days, in and just after 2028, 2037, 2038, 2099 and 2100.
+  They had up to 16 readers, some identical, shifts and targets of up to 30 days, readings and
+  call-outs of over a day, times with seconds, and look-aheads from 0 to 400 days. All 109,395 rows of
+  `map` agreed with a new Python model, at both ends and at one drawn second.
+- On those plans, options chose just the right blocks, and neither the readers' order nor the
+  look-ahead changed `gaps`. It bore out all 4,334 rows of `approvals`, and none could lose a date at
+  either end.
+- 553 zones against Python's data, for 1970 to 2023, 2026 to 2045, and around 2100 and 2400. Besides
+  the places above, only Tijuana, Tehran and Bogota differ, in past decades.
+- 20,000 small corruptions of the example. None panicked, and each of the 1,726 that were accepted was
+  valid JSON, with well-formed dates and times. Also a byte-order mark, UTF-16, and `--option=value`.
+- Slow, named and non-blocking pipes, signals during a run, another `TZ` and locale, and output that
+  ran out of room five bytes from its end, which gave exit code 3.
+- The library from another project: adding its rows and asking again, 20,000 tied readers, and each
+  second of the example as a period of its own.
+- The large year, against builds from before leave and before `approvals`. The output is the same, and
+  the time about the same, so neither change explains why it's slower here than README.md says.
+- Larger plans, whose time grew in step with their size. `approvals` took 48 s for five years, 71 s for
+  2,000 readers, 72 s for a quarter with 300 kinds of scan, and 20 s with a look-ahead of 9,999 days.
