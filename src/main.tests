@@ -669,6 +669,47 @@ test "a long shift that ends on the first date of leave keeps its hours" with sc
   expect_uncovered("gaps", day_plan("2027-01-18", [ana]), expected)
 }
 
+fn overlapping(earlier: Str, later: Str) -> Text {
+  "Ana: one pattern's shifts that start on {earlier} and {later} overlap. "
+    + "`from` and `through` are dates on which shifts start"
+}
+
+test "one weekend that's entered with its first and last dates is refused" with scenarios {
+  weekend = `"from": "2027-04-02", "through": "2027-04-05", `
+    + `"start": "17:00", "end": "08:00", "ends_days_later": 3`
+  source = period_plan("2027-04-06", "2027-04-07", [reader("Ana", weekend)])
+  with_tool(() => expect_bad_plan(source, overlapping("2027-04-02", "2027-04-03")))
+}
+
+test "backup hours that overlap by a minute are refused, even far from the period" with scenarios {
+  on_call = `"from": "2027-10-02", "through": "2027-10-03", `
+    + `"start": "08:00", "end": "08:01", "ends_days_later": 1`
+  source = day_plan("2027-04-05", [reader("Ana", days, backup: on_call)])
+  with_tool(() => expect_bad_plan(source, overlapping("2027-10-02", "2027-10-03")))
+}
+
+test "a shift may touch the next, or overlap a cancelled one or another pattern's" with scenarios {
+  around_the_clock = all_year + `, "start": "08:00", "end": "08:00"`
+  handover = all_year + `, "start": "07:00", "end": "09:00"`
+  weeks = `"from": "2027-03-29", "through": "2027-04-12", "days": ["mon"], `
+    + `"start": "08:00", "end": "09:00", "ends_days_later": 7`
+  readers = [
+    reader("Ana", around_the_clock + `}, {` + handover, zone: "UTC"),
+    reader("Ben", excepting(weeks, ["2027-04-05"]), zone: "UTC"),
+  ]
+  expected = """
+    Harbor, CT head, stat (20m to read, target 1h)
+    covered 8h 40m 1s, fragile 15h 19m 59s, uncovered 0m
+    from                       before                     length       cover    depends on
+    2027-04-05T08:40:01+00:00  2027-04-06T00:00:00+00:00  15h 19m 59s  fragile  Ana
+
+    """
+  with_tool(() => {
+    expect run_command("gaps -", input: day_plan("2027-04-05", readers, site_zone: "UTC"))
+      == CommandResult { stdout: expected }
+  })
+}
+
 test "lost output has its own exit code" with scenarios {
   command = each("gaps", "approvals")
   with_tool(() => {
