@@ -22,6 +22,8 @@ fn face_of(date: Date, shown: TimeOfDay) -> Int {
   date.day_number() * day + shown.ms_since_midnight() / 1000
 }
 
+fn date_of(face: Int) -> Date { Date.from_day_number(face.floor_div(day)) }
+
 // The first instant at which the clock has reached `face`.
 fn first_reaches(place: Zone, face: Int) -> Int {
   var at = face.floor_div(quarter) * quarter - day
@@ -81,4 +83,17 @@ pub fn all_shifts(pattern: Pattern, place: Zone) -> List<Span> {
 pub fn is_mid_shift(date: Date, pattern: Pattern) -> Bool {
   shift_faces(pattern)
     .any(((start, end)) => start.floor_div(day) < date.day_number() < end.floor_div(day))
+}
+
+// The starting dates of every two shifts of which the later starts before the earlier ends.
+pub fn overlaps(pattern: Pattern) -> List<(Date, Date)> {
+  faces = shift_faces(pattern)
+  var pairs = List<(Date, Date)>()
+  for at, (start, end) in faces {
+    for (later, _) in faces[at + 1..] {
+      if later < end { pairs.push((date_of(start), date_of(later))) }
+    }
+  }
+
+  pairs
 }

@@ -124,8 +124,10 @@ pub fn unchecked_group(edit rng: Rng) -> Group {
 }
 
 // The same, without the dates for which it would be refused.
-pub fn group(edit rng: Rng) -> Group {
-  var drawn = unchecked_group(edit rng)
+pub fn group(edit rng: Rng) -> Group { without_slips(unchecked_group(edit rng)) }
+
+// Drops the `except` dates and the leave for which a plan would be refused.
+pub fn without_slips(take drawn: Group) -> Group {
   for edit reader in drawn.readers {
     loop {
       while reader.bad_leave().first() is some(bad) { reader.leave.retain(dates => dates != bad) }

@@ -103,6 +103,10 @@ fn PlanFile.plan(self) -> Plan {
     }
   }
 
+  claim if succeeds {
+    every reader in @readers { reader.keeps_shifts_apart() }
+  }
+
   check_distinct("sites", @sites.map(site => site.name))
   check_distinct("scans", @scans.map(scan => scan.name))
   check_distinct("readers", @readers.map(reader => reader.name))

@@ -358,6 +358,45 @@ test "no accepted plan has a shift that lasts all through one of its own days of
   }
 }
 
+test "a drawn plan is refused just when two shifts of one pattern overlap, whatever its period" (
+  seed: Int,
+) {
+  var rng = random.new(seed)
+  for _ in 0..20 {
+    var group = draw.without_slips(draw.unchecked_group(edit rng))
+    if rng.chance(0.5) {
+      date = draw.date_near(edit rng, group.period.from, -1000, 1000)
+      group.period = Dates { from: date, through: date }
+    }
+
+    overlaps = group.readers.flat_map(reader => {
+      reader.overlaps().map(((earlier, later)) => {
+        "{reader.name}: one pattern's shifts that start on {earlier} and {later} overlap."
+      })
+    })
+
+    if overlaps.is_empty() {
+      expect parse(json.encode(group)) succeeds
+    } else {
+      expect parse(json.encode(group)) fails Invalid { message }
+        and overlaps.any(overlap => message.starts_with(overlap))
+    }
+  }
+}
+
+test "no accepted plan has a reader on two shifts of one pattern at once" (seed: Int) {
+  var rng = random.new(seed)
+  for _ in 0..20 {
+    plan = parse(json.encode(draw.without_slips(draw.unchecked_group(edit rng)))) catch _ {
+      continue
+    }
+
+    for duty in plan.readers.flat_map(reader => reader.duties) {
+      expect spans.total_seconds(duty.shifts) == spans.total_seconds(spans.union(duty.shifts))
+    }
+  }
+}
+
 test "leave takes away just the shifts that start on it, and nobody else's" (seed: Int) {
   var rng = random.new(seed)
   group = draw.group(edit rng)

@@ -115,6 +115,12 @@ spec fn ReaderEntry.keeps_days_off(self) -> Bool {
   }
 }
 
+spec fn ReaderEntry.keeps_shifts_apart(self) -> Bool {
+  every pattern: Pattern {
+    if @has_pattern(pattern) { pattern.keeps_shifts_apart(@leave) }
+  }
+}
+
 // The rule for a reading, as the planner wrote it. It knows nothing of the period or the
 // look-ahead.
 spec fn ReaderEntry.may_read(self, sites: [Site], scan: Scan, arrival: Int, start: Int) -> Bool {

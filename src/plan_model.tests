@@ -67,6 +67,11 @@ pub fn Person.bad_leave(self) -> List<Dates> {
   })
 }
 
+// The starting dates of the overlapping shifts for which a plan is refused.
+pub fn Person.overlaps(self) -> List<(Date, Date)> {
+  @patterns().flat_map(pattern => clock_model.overlaps(clock_model.with_leave(pattern, @leave)))
+}
+
 // What one section of a report is about.
 pub data Section { site: Site, kind: Kind, urgency: Urgency }
 

@@ -139,6 +139,22 @@ pub spec fn Pattern.keeps_days_off(self, leave: [Dates]) -> Bool {
   }
 }
 
+// Whether shifts start on both dates, and the later one does so before the earlier one ends. This
+// goes by the plan's dates and times of day, so no clock plays a part.
+spec fn Pattern.shifts_overlap(self, leave: [Dates], earlier: Date, later: Date) -> Bool {
+  end_day = earlier.day_number() + @days_later()
+  @has_start(leave, earlier)
+    and @has_start(leave, later)
+    and earlier.day_number() < later.day_number()
+    and (later.day_number() < end_day or later.day_number() == end_day and @start < @end)
+}
+
+pub spec fn Pattern.keeps_shifts_apart(self, leave: [Dates]) -> Bool {
+  every earlier: Date {
+    every later: Date { not @shifts_overlap(leave, earlier, later) }
+  }
+}
+
 // No real clock is a day from UTC, but a Zone's may be just over a week from it.
 pub const max_offset_days = 8
 
