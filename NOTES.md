@@ -32,6 +32,9 @@
     `--extend-only`, that goes for the readers whom it allows.
 13. Nobody is counted on for a shift, or for hours on call, that would start on a date of their leave.
 14. One reader's leave changes nobody else's hours.
+15. A plan is refused if a shift starts before an earlier shift of the same pattern ends, under
+    `shifts` or `backup`. That goes by the plan's dates and times of day, whatever the clocks do.
+    A shift that `days`, `except` or `leave` takes out doesn't count.
 
 ## Other rules
 - A backup arrangement is hours in which a radiologist is on call, with the time that a call-out

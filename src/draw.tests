@@ -3,6 +3,7 @@
 import format { Flat }
 import random { Rng }
 import time { Date, TimeOfDay }
+import ./clock_model
 import ./plan_model { Approval, Duty, Group, Kind, Person, Site, Urgency }
 import ./rota { Dates, Pattern, Weekday }
 
@@ -105,7 +106,8 @@ fn person(edit rng: Rng, name: Str, sites: [Text], date: Date) -> Person {
   }
 }
 
-// A plan for a day or two, near a change of the clocks. Its days off may have slips.
+// A plan for a day or two, near a change of the clocks. Its days off may have slips, and its
+// shifts may overlap.
 pub fn unchecked_group(edit rng: Rng) -> Group {
   date = Date.parse(one_of(edit rng, changes)) else panic("a valid date")
   from = date_near(edit rng, date, -1, 0)
@@ -124,7 +126,7 @@ pub fn unchecked_group(edit rng: Rng) -> Group {
 }
 
 // The same, without the dates for which it would be refused.
-pub fn group(edit rng: Rng) -> Group { without_slips(unchecked_group(edit rng)) }
+pub fn group(edit rng: Rng) -> Group { without_overlaps(without_slips(unchecked_group(edit rng))) }
 
 // Drops the `except` dates and the leave for which a plan would be refused.
 pub fn without_slips(take drawn: Group) -> Group {
@@ -138,4 +140,21 @@ pub fn without_slips(take drawn: Group) -> Group {
   }
 
   drawn
+}
+
+// Drops weekdays from each pattern, until none of its shifts overlap.
+pub fn without_overlaps(take drawn: Group) -> Group {
+  for edit reader in drawn.readers {
+    for edit shift in reader.shifts { thin_out(edit shift.pattern.value, reader.leave) }
+    for edit backup in reader.backup { thin_out(edit backup.pattern.value, reader.leave) }
+  }
+
+  drawn
+}
+
+fn thin_out(edit pattern: Pattern, leave: [Dates]) {
+  while clock_model.overlaps(clock_model.with_leave(pattern, leave)).first() is some((_, later)) {
+    days: [Weekday] = pattern.days else Weekday.all
+    pattern.days = days.filter(day => Int(day) + 1 != later.weekday())
+  }
 }

@@ -688,6 +688,14 @@ test "backup hours that overlap by a minute are refused, even far from the perio
   with_tool(() => expect_bad_plan(source, overlapping("2027-10-02", "2027-10-03")))
 }
 
+// New York's clocks skip from 02:00 to 03:00 on 14 March, so in real time these would only touch.
+test "shifts overlap by the plan's times, even if the clocks skip those" with scenarios {
+  long_days = `"from": "2027-03-13", "through": "2027-03-14", `
+    + `"start": "02:10", "end": "02:50", "ends_days_later": 1`
+  source = day_plan("2027-03-14", [reader("Ana", long_days)])
+  with_tool(() => expect_bad_plan(source, overlapping("2027-03-13", "2027-03-14")))
+}
+
 test "a shift may touch the next, or overlap a cancelled one or another pattern's" with scenarios {
   around_the_clock = all_year + `, "start": "08:00", "end": "08:00"`
   handover = all_year + `, "start": "07:00", "end": "09:00"`

@@ -222,6 +222,8 @@ fn PlanFile.reader(self, entry: ReaderEntry, sites: [Site], wanted: Span) -> Rea
     entry.excepts_in_range() and entry.leave_in_range() and entry.keeps_days_off()
   }
 
+  claim if succeeds { entry.keeps_shifts_apart() }
+
   clock = clock_of(entry.name, entry.zone)
   (approvals, empty_approvals) = entry.dated_approvals(sites)
   for shift in entry.shifts { @check_limits(entry.name, shift) }
@@ -229,6 +231,7 @@ fn PlanFile.reader(self, entry: ReaderEntry, sites: [Site], wanted: Span) -> Rea
   entry.check_except_dates()
   entry.check_leave_dates()
   entry.check_long_shifts()
+  entry.check_overlaps()
 
   duties = entry.duties(clock, wanted)
   Reader { name: entry.name, specialties: entry.specialties, approvals, duties, empty_approvals }
@@ -330,6 +333,18 @@ fn ReaderEntry.check_long_shifts(self) {
 
     rule = "leave cancels only a shift that starts on one of its dates"
     fail @bad_leave(found.date, "begins in the middle of a shift, but {rule}. {which}")
+  }
+}
+
+// One long shift that's entered with its first and last dates would start again on each of them.
+fn ReaderEntry.check_overlaps(self) {
+  claim succeeds == @keeps_shifts_apart()
+
+  for pattern in @patterns() {
+    found = pattern.first_overlap(@leave) else continue
+    shifts = "one pattern's shifts that start on {found.earlier} and {found.later}"
+    rule = "`from` and `through` are dates on which shifts start"
+    fail Invalid { message: "{@name}: {shifts} overlap. {rule}" }
   }
 }
 

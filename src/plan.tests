@@ -318,7 +318,7 @@ test "a drawn plan is refused just when an `except` date or leave is a slip, wha
 ) {
   var rng = random.new(seed)
   for _ in 0..20 {
-    var group = draw.unchecked_group(edit rng)
+    var group = draw.without_overlaps(draw.unchecked_group(edit rng))
     if rng.chance(0.5) {
       date = draw.date_near(edit rng, group.period.from, -1000, 1000)
       group.period = Dates { from: date, through: date }
@@ -341,7 +341,7 @@ test "a drawn plan is refused just when an `except` date or leave is a slip, wha
 test "no accepted plan has a shift that lasts all through one of its own days off" (seed: Int) {
   var rng = random.new(seed)
   for _ in 0..20 {
-    group = draw.unchecked_group(edit rng)
+    group = draw.without_overlaps(draw.unchecked_group(edit rng))
     plan = parse(json.encode(group)) catch _ { continue }
     for id, person in group.readers {
       place = clock_model.clock(person.zone)

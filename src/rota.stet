@@ -252,6 +252,17 @@ fn Pattern.has_weekday_of(self, date: Date) -> Bool {
   @days?.has(Weekday.all[date.weekday() - 1]) else true
 }
 
+// The dates in `except` and the leave, in order of their beginnings.
+fn Pattern.time_off(self, leave: [Dates]) -> List<Dates> {
+  claim every date: Date { is_among(result, date) == @excepts(leave, date) }
+  claim every i in 0..result.size {
+    every j in 0..i { result[j].from.day_number() <= result[i].from.day_number() }
+  }
+
+  single_days = @except.map(date => Dates { from: date, through: date })
+  (single_days + leave).sorted_by(dates => dates.from.day_number())
+}
+
 pub data WorkedDayOff { date: Date, shift_start: Date }
 
 // Finds the first date, in `except` or the leave, that's in the middle of a shift that isn't
@@ -270,8 +281,7 @@ pub fn Pattern.worked_day_off(self, leave: [Dates]) -> WorkedDayOff? {
 
   // A shift that runs through any day off runs through the first one after its start. So only the
   // dates since the previous day off need trying, and none of those is cancelled.
-  single_days = @except.map(date => Dates { from: date, through: date })
-  time_off = (single_days + leave).sorted_by(dates => dates.from.day_number())
+  time_off = @time_off(leave)
   var untried: Int = @from.day_number()
   for at, dates in time_off {
     invariant @from.day_number() <= untried
@@ -306,6 +316,94 @@ pub fn Pattern.worked_day_off(self, leave: [Dates]) -> WorkedDayOff? {
   }
 
   none
+}
+
+// The dates on which two shifts start.
+pub data Overlap { earlier: Date, later: Date }
+
+// Finds the first shift that starts before the previous one ends.
+pub fn Pattern.first_overlap(self, leave: [Dates]) -> Overlap? {
+  claim match result {
+    some(found) => @shifts_overlap(leave, found.earlier, found.later)
+    none => @keeps_shifts_apart(leave)
+  }
+
+  // Two shifts overlap if they start no more than this many days apart.
+  reach = if @start < @end { @nights() } else { @nights() - 1 }
+  if not @has_weekdays_within(reach) { return none }
+
+  // Now any fortnight without time off has an overlap. Time off is passed in one step, so the
+  // search is short, however long the pattern runs.
+  time_off = @time_off(leave)
+  var day: Int = @from.day_number(), passed = 0
+  var previous: Date? = none
+  while day <= @through.day_number() {
+    invariant @from.day_number() <= day and 0 <= passed <= time_off.size
+    invariant every dates in time_off[..passed] { dates.through.day_number() < day }
+    invariant if previous is some(last) { @has_start(leave, last) and last.day_number() < day }
+    invariant every start: Date {
+      if @has_start(leave, start) and start.day_number() < day {
+        previous is some(last) and start.day_number() <= last.day_number()
+      }
+    }
+
+    invariant every one: Date {
+      every other: Date {
+        if other.day_number() < day { not @shifts_overlap(leave, one, other) }
+      }
+    }
+
+    if time_off.get(passed) is some(dates) and dates.from.day_number() <= day {
+      day = max(day, dates.through.day_number() + 1)
+      passed += 1
+      continue
+    }
+
+    date = Date.from_day_number(day)
+    prove not is_among(time_off, date)
+    if @has_weekday_of(date) {
+      if previous is some(earlier) and day - earlier.day_number() <= reach {
+        return Overlap { earlier, later: date }
+      }
+
+      previous = date
+    }
+
+    day += 1
+  }
+
+  none
+}
+
+// Whether `days` lets two shifts start no more than this many days apart.
+fn Pattern.has_weekdays_within(self, reach: Int) -> Bool {
+  claim every earlier: Date {
+    every later: Date {
+      if @has_weekday_of(earlier)
+          and @has_weekday_of(later)
+          and 0 < later.day_number() - earlier.day_number() <= reach {
+        result
+      }
+    }
+  }
+
+  prove every earlier: Date {
+    every later: Date {
+      if earlier.day_number() < later.day_number() {
+        7 - (earlier.weekday() - later.weekday()).floor_mod(7)
+          <= later.day_number() - earlier.day_number()
+      }
+    }
+  }
+
+  worked = Weekday.all.filter(day => @days?.has(day) else true)
+  prove every date: Date {
+    if @has_weekday_of(date) {
+      any day in worked { Int(day) + 1 == date.weekday() }
+    }
+  }
+
+  worked.any(one => worked.any(next => 7 - (Int(one) - Int(next)).floor_mod(7) <= reach))
 }
 
 fn utc_day(instant: Instant) -> Int { instant.floor_div(spans.day) }

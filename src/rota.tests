@@ -155,6 +155,48 @@ test "a day off is found in a shift that outlasts the calendar" {
     == WorkedDayOff { date: date("9999-12-31"), shift_start: endless.from }
 }
 
+test "the first overlap is the model's, for any weekdays and length of shift" {
+  base = daily("2027-01-15", "2027-02-04", "08:00", each("07:59:59", "08:00", "08:00:01"))
+  for days_later in 1..=9 {
+    for chosen in 0..1 << 7 {
+      days = Weekday.all.filter(day => ((chosen >> Int(day)) & 1) == 1)
+      expect_model_overlap(Pattern { ..base, days, ends_days_later: u32(days_later) }, [])
+    }
+  }
+}
+
+test "the first overlap is the model's, for any days off in a small world" {
+  dates = date("2027-01-14").through(date("2027-01-20"))
+  ranges = dates.flat_map(from => from.through(dates[6]).map(through => Dates { from, through }))
+  days: List<Weekday>? = each(none, [:fri, :sat, :tue])
+  pattern = Pattern {
+    ..daily("2027-01-15", "2027-01-19", "17:00", "08:00"),
+    days,
+    except: [dates[each(0..4)]],
+    ends_days_later: u32(each(2..6)),
+  }
+
+  for one in ranges {
+    for another in ranges { expect_model_overlap(pattern, [one, another]) }
+  }
+}
+
+fn expect_model_overlap(pattern: Pattern, leave: [Dates]) {
+  expect pattern.first_overlap(leave).map(found => (found.earlier, found.later))
+    == clock_model.overlaps(clock_model.with_leave(pattern, leave)).first()
+}
+
+test "an overlap is found across leave that takes all the rest of the calendar" {
+  endless = Pattern {
+    ..daily("0000-01-01", "9999-12-31", "17:00", "08:00"),
+    ends_days_later: 4_294_967_295,
+  }
+
+  expect endless.first_overlap([dates_of("0000-01-02", "9999-12-30")])
+    == Overlap { earlier: endless.from, later: endless.through }
+  expect endless.first_overlap([dates_of("0000-01-01", "9999-12-30")]) is none
+}
+
 // Nuuk's clocks go from 23:00 on 27 March to 00:00 on the 28th, which is 01:00 in UTC.
 test "a shift's ending date is the one in the plan, even if the clocks skip its end" {
   pattern = Pattern {

@@ -1,7 +1,8 @@
 #!/usr/bin/env python3
 # Runs a year for a large group through the built program, $PROGRAM. It checks that every map's rows
 # divide the year, and that `gaps` bears out the approvals, which have to take under a minute.
-# Then it checks that leave gives the same map as typing its dates into every `except`.
+# Then it checks that leave gives the same map as typing its dates into every `except`, and that
+# long shifts are checked for overlaps quickly, even if their patterns fill the calendar.
 import datetime
 import json
 import os
@@ -94,3 +95,11 @@ for person in plan["readers"]:
     duties = {role: [{**duty, "except": sum(away, [])} for duty in person[role]] for role in ["shifts", "backup"]}
     typed_out.append({**person, **duties})
 assert blocks("map", {**plan, "readers": on_leave}, 1) == blocks("map", {**plan, "readers": typed_out}, 1)
+
+# These 2,000 patterns have over seven billion dates, too many to try in the time.
+endless = {"from": "0000-01-01", "through": "9999-12-31", "start": "17:00", "end": "08:00", "ends_days_later": 3}
+weekends = {"shifts": [{**endless, "days": ["fri"]}] * 10}
+away = {"shifts": [endless] * 10, "leave": [{"from": "0000-01-01", "through": "9999-12-30"}]}
+long_shifts = [{**person, **rng.choice([weekends, away])} for person in plan["readers"]]
+one_day = {"from": "2026-04-07", "through": "2026-04-07"}
+blocks("gaps", {**plan, "period": one_day, "readers": long_shifts}, 1, timeout=10)
