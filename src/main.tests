@@ -718,6 +718,32 @@ test "a shift may touch the next, or overlap a cancelled one or another pattern'
   })
 }
 
+// Each name is written as in JSON, and all work the same hours.
+fn plan_with_names(names: [Str]) -> Text {
+  day_plan("2027-04-05", names.map(name => reader(name, days)))
+}
+
+test "one person can't pass for two by a Turkish capital" with scenarios {
+  (name, again) = each(("Ayşe Yılmaz", "Ayşe YILMAZ"), ("Ali Demir", "Ali DEMİR"))
+  source = plan_with_names([name, again])
+  with_tool(() => expect_bad_plan(source, "two readers are named \"{again}\""))
+}
+
+test "one person can't pass for two by a control character" with scenarios {
+  command = each("gaps", "map", "approvals")
+  source = plan_with_names(["Ana Ruiz", each(`Ana Ruiz\u0000`, `Ana Ruiz\u007f`, `Ana Ruiz\u009d`)])
+  with_tool(() => {
+    result = run_command("{command} -", input: source)
+    expect result.exit_code == 2 and result.stdout == ""
+    expect result.stderr.starts_with(`cover: bad plan: two readers are named "Ana Ruiz`)
+  })
+}
+
+test "a name that's only a blank Braille cell is refused" with scenarios {
+  source = plan_with_names([`\u2800`])
+  with_tool(() => expect_bad_plan(source, `"readers[0].name": can't be blank`))
+}
+
 test "lost output has its own exit code" with scenarios {
   command = each("gaps", "approvals")
   with_tool(() => {
