@@ -199,38 +199,85 @@ fn char_with(edit rng: random.Rng, property: Str) -> Char {
   Char.of(u32(rng.between(ranges[at], ranges[at + 1]))) else panic("a character")
 }
 
+// Tabs and line breaks are control characters too, but they're spacing.
+fn invisible_char(edit rng: random.Rng) -> Char {
+  if rng.chance(0.2) { return '\u{2800}' }
+  loop {
+    c = char_with(edit rng, if rng.chance(0.5) { "Cc" } else { "Default_Ignorable_Code_Point" })
+    if not "\t\n\u{b}\u{c}\r\u{85}".char_list().has(c) { return c }
+  }
+}
+
 // The same name to a person, with any case, encoding of accents, spacing and invisible marks.
 fn retyped(edit rng: random.Rng, name: Str) -> Text {
-  padded = if rng.chance(0.5) { unicode.nfd("{name} ") } else { " {name}" }
+  forms_of_i = "iıIİ".char_list()
+  var recased = ""
+  for c in name.chars {
+    forms: List<Char> = if forms_of_i.has(c) { forms_of_i } else { [c, unicode.upper_char(c)] }
+    recased.push_char(draw.one_of(edit rng, forms))
+  }
+
+  padded = if rng.chance(0.5) { unicode.nfd("{recased} ") } else { " {recased}" }
   var typed = ""
   for c in padded.chars {
-    if rng.chance(0.2) {
-      typed.push_char(char_with(edit rng, "Default_Ignorable_Code_Point"))
-    }
-
+    if rng.chance(0.2) { typed.push_char(invisible_char(edit rng)) }
     if c.is_space() {
       for _ in 0..rng.between(1, 3) { typed.push_char(char_with(edit rng, "White_Space")) }
     } else {
-      typed.push_char(if rng.chance(0.3) { unicode.upper_char(c) } else { c })
+      typed.push_char(c)
     }
   }
 
   typed
 }
 
-test "two entries are two readers just when their names read differently" (seed: Int) {
-  var rng = random.new(seed)
-  people: List<Text> = ["Li Na", "Lina", "José Peña", "Jose Pena"]
-  one = draw.one_of(edit rng, people)
-  another = draw.one_of(edit rng, people)
+// Two of the example's names for each kind of thing.
+table Named | what: Str              | one: Str   | another: Str {
+  readers   | "readers"              | "Ana Ruiz" | "Cleo Shah"
+  sites     | "sites"                | "Harbor"   | "Lakeside"
+  scans     | "scans"                | "CT head"  | "Chest X-ray"
+  urgencies | "urgencies of CT head" | "stat"     | "routine"
+}
+
+// Gives the example these names. It's refused if they're the same, and otherwise accepted.
+fn expect_names(named: Named, one: Str, another: Str, are_same: Bool) {
   source = example
-    .replace(`"Ana Ruiz"`, json.encode(retyped(edit rng, one)))
-    .replace(`"Cleo Shah"`, json.encode(retyped(edit rng, another)))
-  if one == another {
-    expect parse(source) fails Invalid { message } and message.starts_with("two readers are named")
+    .replace("\"{named.one}\"", json.encode("{one}"))
+    .replace("\"{named.another}\"", json.encode("{another}"))
+  if are_same {
+    expect parse(source) fails Invalid { message }
+      and message == "two {named.what} are named \"{another}\""
   } else {
     expect parse(source).readers.size == 3
   }
+}
+
+test "two names are refused just when they read the same" (seed: Int, named: Named) {
+  var rng = random.new(seed)
+  spellings = ["Li Na", "Lina", "José Peña", "Jose Pena", "Ayşe Yılmaz", "İpek Işık"]
+  for one in spellings {
+    for another in spellings {
+      expect_names(named, retyped(edit rng, one), retyped(edit rng, another), one == another)
+    }
+  }
+}
+
+test "no character of any script makes a new name by changing its case" {
+  named = each(Named.readers, :sites)
+  var all = ""
+  for code in 0..=0x10ffff {
+    c = Char.of(u32(code)) else continue
+    if unicode.is_lower(c) or unicode.lower_char(c) != c { all.push_char(c) }
+  }
+
+  expect_names(named, all, each(unicode.upper(all), unicode.lower(all)), are_same: true)
+}
+
+test "a name that's only spacing and invisible characters is refused" (seed: Int, named: Named) {
+  var rng = random.new(seed), blank = ""
+  for _ in 0..rng.between(1, 3) { blank.push_char(invisible_char(edit rng)) }
+  if rng.chance(0.5) { blank = retyped(edit rng, blank) }
+  expect refusal("\"{named.one}\"", json.encode(blank)).ends_with(`.name": can't be blank`)
 }
 
 test "a misspelled or missing field is refused" {
