@@ -63,6 +63,10 @@
   just uncovered.
 - Two readers, sites, scans, or urgencies of one scan, can't have names that differ only in case, in
   the spacing around their words, or in invisible characters. A name can't be blank or invisible.
+- In a name, i, ı, I and İ are one letter, and so is an i with a separate dot above it.
+- The invisible characters are Unicode's default-ignorable ones, U+2800, and the control characters
+  other than U+0009 to U+000D and U+0085, which are spacing.
+- A scan's specialty can't be just spacing and default-ignorable characters.
 - The period, with its targets and look-ahead, has to lie a day inside the years 0 to 9999.
 - Options that match no scan are an error, since an empty report would look like full cover.
 - An option that's given twice is an error.

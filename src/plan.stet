@@ -9,6 +9,7 @@ import ./coverage
 import ./roster { Approval, Duty, Reader, Scan }
 import ./rota { Dates, Pattern }
 import ./spans { Instant, Span }
+import ./spelling
 import ./verdicts { Cover, Role, Timing }
 
 part plan_meaning
@@ -31,9 +32,14 @@ pub data Plan { sites: List<Site>, readers: List<Reader>, horizon: Instant }
 
 pub data Invalid { message: Text }
 
-type Name = Text where not name_key(it).is_empty(), "can't be blank"
+type Name = Text where not spelling.is_blank(it), "can't be blank"
 type Names = List<Text> where not it.is_empty(), "can't be empty"
 type Minutes = u32 where it >= 1
+
+// A specialty is only ever matched exactly, so the rules for names don't apply to it.
+type Specialty = Text
+  where it.chars.any(c => not c.is_space() and not unicode.is_default_ignorable(c)),
+    "can't be blank"
 
 data PlanFile is Json {
   period: Dates,
@@ -45,7 +51,7 @@ data PlanFile is Json {
 
 data SiteEntry { name: Name, zone: Text, scans: Names? }
 
-data ScanEntry { name: Name, specialty: Name, urgencies: List<UrgencyEntry> }
+data ScanEntry { name: Name, specialty: Specialty, urgencies: List<UrgencyEntry> }
   where not urgencies.is_empty(), "needs at least one urgency"
 
 data UrgencyEntry { name: Name, reading_minutes: Minutes, target_minutes: Minutes }
@@ -126,14 +132,10 @@ fn check_distinct(what: Str, names: [Text]) {
 
   var seen = Set<Text>()
   for name in names {
-    if not seen.add(name_key(name)) { fail Invalid { message: "two {what} are named \"{name}\"" } }
+    if not seen.add(spelling.key(name)) {
+      fail Invalid { message: "two {what} are named \"{name}\"" }
+    }
   }
-}
-
-// A name as a person reads it, whatever its case, its spacing and its invisible characters.
-fn name_key(name: Str) -> Text {
-  visible = unicode.split_where(name, unicode.is_default_ignorable).join("")
-  unicode.name_key(unicode.words(visible).join(" "))
 }
 
 fn unknown(owner: Str, what: Str, name: Str) -> Invalid {

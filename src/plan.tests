@@ -193,6 +193,11 @@ test "a name that shows nothing is refused" {
   expect refusal("Ben Okafor", each("", " ", "\u{200e}")) == `"readers[1].name": can't be blank`
 }
 
+test "a specialty can't be blank, but may be a character that's invisible in a name" {
+  expect refusal("neuro", each("", " ", "\u{200e}")) == `"scans[0].specialty": can't be blank`
+  expect refusal("neuro", each("\u{2800}", "\u{7f}")) == "accepted"
+}
+
 fn char_with(edit rng: random.Rng, property: Str) -> Char {
   ranges = unicode.property_ranges(property) else panic("a known property")
   at = 2 * rng.below(ranges.size / 2)
