@@ -744,6 +744,40 @@ test "a name that's only a blank Braille cell is refused" with scenarios {
   with_tool(() => expect_bad_plan(source, `"readers[0].name": can't be blank`))
 }
 
+test "one person can't pass for two by an accent, a space or punctuation" with scenarios {
+  (name, again) = each(
+    ("Seán O'Neil", "Sean O’Neil"),
+    ("A. Ruiz", "A.Ruiz"),
+    ("Νίκος", "ΝΙΚΟΣ"),
+    ("山田 太郎", "山田太郎"),
+  )
+  source = plan_with_names([name, again])
+  with_tool(() => expect_bad_plan(source, "two readers are named \"{again}\""))
+}
+
+test "a symbol tells scans apart, and a digit readers, and both are printed as typed"
+    with scenarios {
+  mornings = all_year + `, "start": "08:00", "end": "12:00"`
+  readers = [
+    reader("Seán O'Neil", days, zone: "UTC"),
+    reader("Seán O'Neil 2", mornings, zone: "UTC"),
+  ]
+  source = with_scan(
+    day_plan("2027-04-05", readers, site_zone: "UTC").replace("CT head", "CT C+"),
+    `{"name": "CT C-", "specialty": "neuro", "urgencies": [` + stat + "]}",
+  )
+  blocks = ["CT C+", "CT C-"].map(scan => """
+    Harbor, {scan}, stat (20m to read, target 1h)
+    covered 4h 20m 1s, fragile 8h, uncovered 11h 39m 59s
+    from                       before                     length      cover      depends on
+    2027-04-05T00:00:00+00:00  2027-04-05T07:20:00+00:00  7h 20m      uncovered
+    2027-04-05T11:40:01+00:00  2027-04-05T19:40:01+00:00  8h          fragile    Seán O'Neil
+    2027-04-05T19:40:01+00:00  2027-04-06T00:00:00+00:00  4h 19m 59s  uncovered
+
+    """)
+  expect_uncovered("gaps", source, blocks.join("\n"))
+}
+
 test "lost output has its own exit code" with scenarios {
   command = each("gaps", "approvals")
   with_tool(() => {
