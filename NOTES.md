@@ -35,6 +35,8 @@
 15. A plan is refused if a shift starts before an earlier shift of the same pattern ends, under
     `shifts` or `backup`. That goes by the plan's dates and times of day, whatever the clocks do.
     A shift that `days`, `except` or `leave` takes out doesn't count.
+16. Names never count as two readers if they differ only in case, invisible characters, spaces,
+    punctuation, symbols, or the accents on Latin and Greek letters. The plan is refused.
 
 ## Other rules
 - A backup arrangement is hours in which a radiologist is on call, with the time that a call-out
@@ -66,6 +68,9 @@
 - In a name, i, ı, I and İ are one letter, and so is an i with a separate dot above it.
 - The invisible characters are Unicode's default-ignorable ones, U+2800, and the control characters
   other than U+0009 to U+000D and U+0085, which are spacing.
+- One reader's name may be all punctuation and symbols, such as "?". A second such name repeats it.
+- In a reader's name, an iota under a Greek letter may be dropped as an accent, or written out as in
+  capitals. So "ῳ" is the same as both "ω" and "ΩΙ", though those two differ.
 - A scan's specialty can't be just spacing and default-ignorable characters.
 - The period, with its targets and look-ahead, has to lie a day inside the years 0 to 9999.
 - Options that match no scan are an error, since an empty report would look like full cover.

@@ -113,11 +113,14 @@ fn PlanFile.plan(self) -> Plan {
     every reader in @readers { reader.keeps_shifts_apart() }
   }
 
-  check_distinct("sites", @sites.map(site => site.name))
-  check_distinct("scans", @scans.map(scan => scan.name))
-  check_distinct("readers", @readers.map(reader => reader.name))
+  check_distinct("sites", @sites.map(site => site.name), spelling.key)
+  check_distinct("scans", @scans.map(scan => scan.name), spelling.key)
+  people = @readers.map(reader => reader.name)
+  check_distinct("readers", people, spelling.reader_key)
+  check_distinct("readers", people, spelling.folded_reader_key)
   for scan in @scans {
-    check_distinct("urgencies of {scan.name}", scan.urgencies.map(urgency => urgency.name))
+    urgencies = scan.urgencies.map(urgency => urgency.name)
+    check_distinct("urgencies of {scan.name}", urgencies, spelling.key)
   }
 
   sites = sites_of(@sites, @period, @scans)
@@ -127,14 +130,12 @@ fn PlanFile.plan(self) -> Plan {
 }
 
 // One person who was entered twice would pass for two readers, so spelling is compared loosely.
-fn check_distinct(what: Str, names: [Text]) {
+fn check_distinct(what: Str, names: [Text], key: fn(Str) -> Text) {
   claim if succeeds { are_distinct(names) }
 
   var seen = Set<Text>()
   for name in names {
-    if not seen.add(spelling.key(name)) {
-      fail Invalid { message: "two {what} are named \"{name}\"" }
-    }
+    if not seen.add(key(name)) { fail Invalid { message: "two {what} are named \"{name}\"" } }
   }
 }
 
