@@ -1,12 +1,5 @@
 # Notes
 
-## Open questions for the owner
-- Should leave that begins in the middle of a long shift be accepted? Take a Friday to Monday shift,
-  and leave from Saturday. The ticket on leave says that a shift that began before the leave keeps its
-  hours. But it also has every pattern except the leave's dates, and rule 9 forbids counting on a
-  reader right through such a date. The ticket doesn't name that rule, so it stands: the plan is
-  refused until the Friday is on leave or excepted too. Leave from the Monday is accepted.
-
 ## Rules that must always hold
 1. Nobody is counted on for a scan unless they have its specialty, and are approved at its site for
    the whole reading.
@@ -50,8 +43,6 @@
 - A shift that starts or ends in the hour that repeats when the clocks go back counts only for the
   time that's worked whichever showing is meant. So a handover at 01:00 leaves an hour with nobody,
   and a shift from 01:10 to 01:50 is left out.
-- Readers have no staff numbers, so only names tell them apart. One person who is entered as both
-  "Ana Ruiz" and "Dr Ruiz" counts as two.
 - Time is counted in whole seconds.
 - A reading may end exactly at the end of a shift or an approval, or exactly on its target.
 - If several people would finish together, one on shift is named before a backup, and then the one
@@ -63,9 +54,7 @@
 - A plan is refused if it has an unknown or repeated field, or names a site, scan, urgency or zone
   that doesn't exist. Names and specialties have to match exactly. A specialty that nobody has is
   just uncovered.
-- Two readers, sites, scans, or urgencies of one scan, can't have names that differ only in case, in
-  the spacing around their words, or in invisible characters. A name can't be blank or invisible.
-- In a name, i, ı, I and İ are one letter, and so is an i with a separate dot above it.
+- In a name, an i with a separate dot above it is a plain i, as İ is.
 - The invisible characters are Unicode's default-ignorable ones, U+2800, and the control characters
   other than U+0009 to U+000D and U+0085, which are spacing.
 - One reader's name may be all punctuation and symbols, such as "?". A second such name repeats it.
