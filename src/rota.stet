@@ -387,15 +387,6 @@ fn Pattern.has_weekdays_within(self, reach: Int) -> Bool {
     }
   }
 
-  prove every earlier: Date {
-    every later: Date {
-      if earlier.day_number() < later.day_number() {
-        7 - (earlier.weekday() - later.weekday()).floor_mod(7)
-          <= later.day_number() - earlier.day_number()
-      }
-    }
-  }
-
   worked = Weekday.all.filter(day => @days?.has(day) else true)
   prove every date: Date {
     if @has_weekday_of(date) {
