@@ -328,6 +328,9 @@ pub fn Pattern.first_overlap(self, leave: [Dates]) -> Overlap? {
     none => @keeps_shifts_apart(leave)
   }
 
+  // A plan may give every shift its own pattern, and those needn't each sort the leave.
+  if @from == @through { return none }
+
   // Two shifts overlap if they start no more than this many days apart.
   reach = if @start < @end { @nights() } else { @nights() - 1 }
   if not @has_weekdays_within(reach) { return none }
