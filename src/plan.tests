@@ -266,10 +266,10 @@ test "two sites, scans or urgencies are refused just when their names read the s
   named = each(Named.sites, :scans, :urgencies)
   var rng = random.new(seed)
   spellings = ["Li Na", "Lina", "José Peña", "Jose Pena", "Ayşe Yılmaz", "İpek Işık", "C+", "C-"]
-  for one in spellings {
-    for another in spellings {
-      expect_names(named, retyped(edit rng, one), retyped(edit rng, another), one == another)
-    }
+  again = spellings.map(name => retyped(edit rng, name))
+  for i, name in spellings {
+    one = retyped(edit rng, name)
+    for j, another in again { expect_names(named, one, another, i == j) }
   }
 }
 
