@@ -1,4 +1,4 @@
-// These tests run the real main on a simulated machine.
+// These tests, and those in command/, run the real main on a simulated machine.
 import json
 import random { Rng }
 import time { Date }
@@ -7,15 +7,33 @@ import ./advice_model
 import ./draw
 import ./plan_model { Approval, Group, Section }
 import ./report_model
+import ./sample_plans
 
 const example: Str = embed "../examples/group.json"
 
-fn with_tool(scene: fn()) {
+pub fn with_tool(scene: fn()) {
   scenarios.run(main, autostart: false, files: [("plan", example)], scene)
 }
 
-fn refused(message: Str) -> CommandResult {
+pub fn refused(message: Str) -> CommandResult {
   CommandResult { exit_code: 2, stderr: "cover: {message}\n" }
+}
+
+// `command` may have options after its name.
+pub fn expect_report(command: Str, written: sample_plans.Plan, exit_code: u8, stdout: Str) {
+  with_tool(() => {
+    expect run_command("{command} -", input: written.source())
+      == CommandResult { exit_code, stdout }
+  })
+}
+
+// Every command has to refuse the plan, whatever its options.
+pub fn expect_refusal(written: sample_plans.Plan, message: Str) {
+  with_tool(() => {
+    for command in ["gaps -", "map - --urgency stat", "approvals -"] {
+      expect run_command(command, input: written.source()) == refused("bad plan: {message}")
+    }
+  })
 }
 
 // On 15 March, Ben's approval has run out. Cleo is on call from 03:00 to 18:00 by Harbor's clock,
@@ -129,6 +147,14 @@ test "an option that's given twice is refused" with scenarios {
     result = run_command("{command} plan {option} {one} {option} {another}")
     expect result.exit_code == 2 and result.stdout == ""
     expect result.stderr.contains("{option} was given twice")
+  })
+}
+
+test "a flag that's given twice is refused" with scenarios {
+  with_tool(() => {
+    result = run_command("approvals plan --extend-only --extend-only")
+    expect result.exit_code == 2 and result.stdout == ""
+    expect result.stderr.contains("--extend-only was given twice")
   })
 }
 
