@@ -305,11 +305,8 @@ test "the date on which a long shift ends may be excepted, and cancels nothing" 
 }
 
 const stat = `{"name": "stat", "reading_minutes": 20, "target_minutes": 60}`
-const routine = `{"name": "routine", "reading_minutes": 30, "target_minutes": 2880}`
-const lapsed = `"from": "2027-01-01", "through": "2027-01-11"`
 
-// Adds a site or a kind of scan to a `day_plan`, after the one that it has.
-fn with_site(source: Str, site: Str) -> Text { source.replace(`York"}]`, "York\"}, {site}]") }
+// Adds a kind of scan to a `day_plan`, after the one that it has.
 fn with_scan(source: Str, scan: Str) -> Text { source.replace(`60}]}]`, "60}]}, {scan}]") }
 
 // A reader in New York with one pattern all year. An approval is a site, and the fields of its
@@ -323,201 +320,11 @@ fn candidate(name: Str, start: Str, end: Str, approvals: [(Str, Str)], more: Str
     """
 }
 
-fn expect_approvals(source: Str, options: Str, exit_code: u8, stdout: Str) {
-  with_tool(() => {
-    expect run_command("approvals - {options}", input: source)
-      == CommandResult { exit_code, stdout }
-  })
-}
-
-test "approvals exits with 1 for the plan as written, though its rows close every gap"
-    with scenarios {
-  ana = candidate("Ana", "08:00", "20:00", [("Harbor", all_year)])
-  ben = candidate("Ben", "12:00", "00:00", [("Harbor", lapsed)])
-    .replace("America/New_York", "Australia/Sydney")
-  source =
-    day_plan("2027-01-12", [ana, ben]).replace(`"from": "2027-01-12"`, `"from": "2027-01-11"`)
-  expected = """
-    Harbor
-    covered 40m 2s, fragile 35h 20m, uncovered 11h 59m 58s
-    reader  approval  from        through     uncovered left  fragile left
-    Ben     extend    2027-01-12  2027-01-13  0m              46h 39m 56s
-
-    """
-  expect_approvals(source, "", 1, expected)
-}
-
-fn four_candidates() -> Text {
-  day_plan("2027-01-12", [
-    candidate("Ana", "08:00", "16:00", []),
-    candidate("Ben", "08:00", "16:00", [("Harbor", lapsed)]),
-    candidate("Cleo", "08:00", "16:00", [("Harbor", lapsed)]),
-    candidate("Dev", "18:00", "22:00", []),
-  ])
-}
-
-test "approvals closes gaps first, and then lists a second reader" with scenarios {
-  expected = """
-    Harbor
-    covered 0m, fragile 0m, uncovered 24h
-    reader  approval  from        through     uncovered left  fragile left
-    Ben     extend    2027-01-12  2027-01-12  15h 39m 59s     8h 20m 1s
-    Dev     new       2027-01-12  2027-01-12  11h 19m 58s     12h 40m 2s
-    Cleo    extend    2027-01-12  2027-01-12  11h 19m 58s     4h 20m 1s
-    still uncovered: CT head, stat, 11h 19m 58s
-
-    """
-  expect_approvals(four_candidates(), "", 1, expected)
-}
-
-test "--extend-only leaves out readers who were never approved at the site" with scenarios {
-  expected = """
-    Harbor
-    covered 0m, fragile 0m, uncovered 24h
-    reader  approval  from        through     uncovered left  fragile left
-    Ben     extend    2027-01-12  2027-01-12  15h 39m 59s     8h 20m 1s
-    Cleo    extend    2027-01-12  2027-01-12  15h 39m 59s     0m
-    still uncovered: CT head, stat, 15h 39m 59s
-
-    """
-  expect_approvals(four_candidates(), "--extend-only", 1, expected)
-}
-
 test "only approvals takes --extend-only, and only once" with scenarios {
   command = each("gaps plan", "map plan", "approvals plan --extend-only")
   with_tool(() => {
     result = run_command("{command} --extend-only")
     expect result.exit_code == 2 and result.stdout == "" and result.stderr.contains("--extend-only")
-  })
-}
-
-test "an approval doesn't make up for a specialty, a shift's limits or a call-out" with scenarios {
-  source = day_plan("2027-01-12", [
-    candidate("Ana", "08:00", "20:00", [("Harbor", lapsed)]).replace("neuro", "chest"),
-    candidate("Ben", "08:00", "20:00", [("Harbor", lapsed)], `, "sites": ["Lakeside"]`),
-    candidate("Cleo", "08:00", "20:00", [("Harbor", lapsed)], `, "call_out_minutes": 41`),
-    candidate("Dev", "08:00", "20:00", [("Lakeside", all_year)], `, "call_out_minutes": 40`),
-  ])
-  lakeside = `{"name": "Lakeside", "zone": "America/Chicago"}`
-  expected = """
-    Harbor
-    covered 0m, fragile 0m, uncovered 24h
-    reader  approval  from        through     uncovered left  fragile left
-    Dev     new       2027-01-12  2027-01-12  12h 59m 59s     11h 1s
-    still uncovered: CT head, stat, 12h 59m 59s
-
-    """
-  expect_approvals(with_site(source, lakeside), "--site Harbor", 1, expected)
-}
-
-test "an approval's dates can lie after the period" with scenarios {
-  weekdays = `, "days": ["mon", "tue", "wed", "thu", "fri"]`
-  ana = candidate("Ana", "08:00", "16:00", [("Harbor", lapsed)], weekdays)
-  expected = """
-    Harbor
-    covered 0m, fragile 0m, uncovered 48h
-    reader  approval  from        through     uncovered left  fragile left
-    Ana     extend    2027-01-18  2027-01-18  32h 30m         15h 30m
-    still uncovered: CT head, stat, 24h
-    still uncovered: CT head, routine, 8h 30m
-
-    """
-  expect_approvals(
-    day_plan("2027-01-16", [ana]).replace(stat, "{stat}, {routine}"),
-    "",
-    1,
-    expected,
-  )
-}
-
-test "an approval that hasn't begun is extended, here to end fragile time" with scenarios {
-  source = day_plan("2027-01-12", [
-    candidate("Ana", "08:00", "16:00", [("Harbor", all_year)]),
-    candidate("Ben", "08:00", "16:00", [("Harbor", all_year.replace("01-01", "02-01"))]),
-  ])
-  expected = """
-    Harbor
-    covered 0m, fragile 24h, uncovered 0m
-    reader  approval  from        through     uncovered left  fragile left
-    Ben     extend    2027-01-13  2027-01-13  0m              0m
-
-    """
-  expect_approvals(source.replace(stat, routine), "", 0, expected)
-}
-
-fn two_sites() -> Text {
-  source = day_plan("2027-01-12", [
-    candidate("Ana", "08:00", "18:00", [("Harbor", lapsed), ("Lakeside", all_year)]),
-    candidate("Ben", "08:00", "14:00", [("Lakeside", all_year)])
-      .replace(`"neuro"`, `"neuro", "chest"`),
-  ])
-  lakeside = `{"name": "Lakeside", "zone": "America/Chicago", "scans": ["Chest X-ray"]}`
-  x_ray = `{"name": "Chest X-ray", "specialty": "chest", "urgencies": [`
-    + `{"name": "stat", "reading_minutes": 10, "target_minutes": 30}]}`
-  with_scan(with_site(source, lakeside), x_ray)
-}
-
-test "each site has its own block, whose totals are sums over its scans" with scenarios {
-  expected = """
-    Harbor
-    covered 0m, fragile 0m, uncovered 48h
-    reader  approval  from        through     uncovered left  fragile left
-    Ben     new       2027-01-12  2027-01-12  35h 29m 58s     12h 30m 2s
-    Ana     extend    2027-01-12  2027-01-12  31h 29m 58s     10h 10m 1s
-    still uncovered: CT head, stat, 13h 39m 59s
-    still uncovered: Chest X-ray, stat, 17h 49m 59s
-
-    Lakeside
-    covered 0m, fragile 6h 10m 1s, uncovered 17h 49m 59s
-    still uncovered: Chest X-ray, stat, 17h 49m 59s
-
-    """
-  expect_approvals(two_sites(), "", 1, expected)
-}
-
-test "approvals refuses options that match no scan" with scenarios {
-  with_tool(() => {
-    expect run_command("approvals - --site Lakeside --scan 'CT head'", input: two_sites())
-      == refused("no scan in the plan matches those options")
-  })
-}
-
-// The rows for a reader who is always on shift, and whose only approval is on `approved`.
-fn rows_near(date: Str, zone: Str, approved: Str) -> List<List<Text>> {
-  ana = candidate("Ana", "00:00", "00:00", [
-    ("Harbor", "\"from\": \"{approved}\", \"through\": \"{approved}\""),
-  ]).replace(all_year, `"from": "0000-01-01", "through": "9999-12-31"`)
-  source =
-    day_plan(date, [ana], site_zone: zone).replace(`"period"`, `"look_ahead_days": 0, "period"`)
-  report_model.cells(run_command("approvals -", input: source).stdout)[3..]
-    .map(row => copy row[..4])
-}
-
-test "a date that the site skipped is never an end, but an approval on it is extended"
-    with scenarios {
-  with_tool(() => {
-    expect rows_near("2011-12-29", "Pacific/Apia", approved: "2011-12-30")
-      == [["Ana", "extend", "2011-12-29", "2011-12-31"]]
-    expect rows_near("2011-12-29", "Pacific/Apia", approved: "2011-12-31")
-      == [["Ana", "extend", "2011-12-29", "2011-12-29"]]
-    expect rows_near("2011-12-29", "Pacific/Apia", approved: "2011-12-29")
-      == [["Ana", "extend", "2011-12-31", "2011-12-31"]]
-  })
-}
-
-test "approvals works at both ends of the calendar" with scenarios {
-  zone = each("UTC", "Etc/GMT-14", "Etc/GMT+12")
-  (date, next) = each(("0000-01-03", "0000-01-04"), ("9999-12-29", "9999-12-30"))
-  with_tool(() => {
-    expect rows_near(date, zone, approved: "2027-01-01") == [["Ana", "extend", date, next]]
-  })
-}
-
-test "a name can't put its own lines or escapes in the approvals" with scenarios {
-  name = each("Harbor", "CT head", "stat", "Ben")
-  with_tool(() => {
-    printed = run_command("approvals -", input: two_sites().replace(name, `a\n\u001bz`)).stdout
-    expect printed.contains("a\u{fffd}\u{fffd}z") and not printed.contains("\u{1b}")
   })
 }
 

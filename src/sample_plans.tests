@@ -63,7 +63,20 @@ pub fn once(date: Str, start: Str, end: Str) -> Pattern {
   Pattern { from: date, through: date, start, end }
 }
 
+pub fn Pattern.with_call_out(self, minutes: Int) -> Pattern {
+  Pattern { ..self, call_out_minutes: minutes }
+}
+
+pub const weekdays: List<Text> = ["mon", "tue", "wed", "thu", "fri"]
+
 // A plan for one day of stat scans at one site.
 pub fn day_plan(date: Str, readers: List<Reader>, site_zone: Str = "America/New_York") -> Plan {
   Plan { period: day(date), sites: [Site { zone: site_zone }], readers }
+}
+
+// Replaces every `was`. A miss stops the test, which would otherwise go on with the wrong plan.
+pub fn edited(source: Str, was: Str, now: Str) -> Text {
+  require source.contains(was)
+
+  source.replace(was, now)
 }

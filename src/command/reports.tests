@@ -7,7 +7,7 @@ test "a tie goes to the first who is on shift, and with no look-ahead nobody is 
     with scenarios {
   morning = once("2027-04-05", "00:00", "12:00")
   readers: List<Reader> = [
-    Reader { name: "Ana", zone: "UTC", backup: [Pattern { ..morning, call_out_minutes: 0 }] },
+    Reader { name: "Ana", zone: "UTC", backup: [morning.with_call_out(0)] },
     Reader { name: "Cleo", zone: "UTC", shifts: [morning] },
     Reader { name: "Ben", zone: "UTC", shifts: [morning] },
     Reader { name: "Dev", zone: "UTC", shifts: [once("2027-04-06", "08:00", "16:00")] },
