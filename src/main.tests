@@ -194,9 +194,6 @@ const all_year = `"from": "2027-01-01", "through": "2027-12-31"`
 const days = all_year + `, "start": "08:00", "end": "20:00"`
 const nights = all_year + `, "start": "20:00", "end": "08:00"`
 
-const weekends =
-  all_year + `, "start": "17:00", "end": "08:00", "days": ["fri"], "ends_days_later": 3`
-
 fn expect_bad_plan(source: Str, message: Str) {
   expect run_command("gaps -", input: source) == refused("bad plan: {message}")
   expect run_command("map - --urgency stat", input: source) == refused("bad plan: {message}")
@@ -219,106 +216,10 @@ fn excepting(pattern: Str, dates: List<Text>) -> Text {
   "{pattern}, \"except\": {json.encode(dates)}"
 }
 
-test "a day off with the wrong year is refused" with scenarios {
-  readers = [reader("Ana", excepting(days, ["2026-01-12"])), reader("Ben", nights)]
-  with_tool(() => {
-    expect_bad_plan(
-      day_plan("2027-01-12", readers),
-      "Ana: the `except` date 2026-01-12 is outside `from` to `through` of all their patterns",
-    )
-  })
-}
-
-test "one list of leave can go on all of a reader's patterns" with scenarios {
-  leave: List<Text> = ["2027-01-12", "2027-01-16", "2027-07-31"]
-  hours = excepting(`"start": "08:00", "end": "20:00"`, leave)
-  weekdays = `, "days": ["mon", "tue", "wed", "thu", "fri"]`
-  ana = reader(
-    "Ana",
-    shift: hours + weekdays + `, "from": "2027-01-01", "through": "2027-06-30"`,
-    backup: hours + `, "from": "2027-07-01", "through": "2027-07-31"`,
-    zone: "US/Eastern",
-  )
-  ben = reader("Ben", all_year + `, "start": "01:00", "end": "13:00"`, zone: "UTC")
-  expected = """
-    Harbor, CT head, stat (20m to read, target 1h)
-    covered 0m, fragile 12h 20m 1s, uncovered 11h 39m 59s
-    from                       before                     length       cover      depends on
-    2027-01-12T00:00:00-05:00  2027-01-12T07:40:01-05:00  7h 40m 1s    fragile    Ben
-    2027-01-12T07:40:01-05:00  2027-01-12T19:20:00-05:00  11h 39m 59s  uncovered
-    2027-01-12T19:20:00-05:00  2027-01-13T00:00:00-05:00  4h 40m       fragile    Ben
-
-    """
-  with_tool(() => {
-    expect run_command("gaps -", input: day_plan("2027-01-12", [ana, ben]))
-      == CommandResult { exit_code: 1, stdout: expected }
-  })
-}
-
-fn inside_shift(date: Str, start: Str) -> Text {
-  "Ana: the `except` date {date} is in the middle of a shift, but `except` cancels only a shift "
-    + "that starts on that date. This one starts on {start}"
-}
-
-test "a day off in the middle of a long shift is refused" with scenarios {
-  date = each("2027-01-16", "2027-01-17")
-  ana = reader("Ana", excepting(weekends, [date]))
-  with_tool(() => expect_bad_plan(day_plan("2027-01-16", [ana]), inside_shift(date, "2027-01-15")))
-}
-
-test "a day off in the middle of backup hours is refused, even far from the period" with scenarios {
-  ana = reader("Ana", days, backup: excepting(weekends, ["2027-06-13"]))
-  with_tool(() => {
-    expect_bad_plan(day_plan("2027-01-12", [ana]), inside_shift("2027-06-13", "2027-06-11"))
-  })
-}
-
-test "the middle of a long shift may be excepted if its start is too" with scenarios {
-  ana = reader("Ana", excepting(weekends, ["2027-01-17", "2027-01-16", "2027-01-15"]))
-  expected = """
-    Harbor, CT head, stat (20m to read, target 1h)
-    covered 0m, fragile 0m, uncovered 24h
-    from                       before                     length  cover      depends on
-    2027-01-16T00:00:00-05:00  2027-01-17T00:00:00-05:00  24h     uncovered
-
-    """
-  with_tool(() => {
-    expect run_command("gaps -", input: day_plan("2027-01-16", [ana]))
-      == CommandResult { exit_code: 1, stdout: expected }
-  })
-}
-
-test "the date on which a long shift ends may be excepted, and cancels nothing" with scenarios {
-  ana = reader("Ana", excepting(weekends, ["2027-01-18"]))
-  expected = """
-    Harbor, CT head, stat (20m to read, target 1h)
-    covered 0m, fragile 7h 40m 1s, uncovered 16h 19m 59s
-    from                       before                     length       cover      depends on
-    2027-01-18T00:00:00-05:00  2027-01-18T07:40:01-05:00  7h 40m 1s    fragile    Ana
-    2027-01-18T07:40:01-05:00  2027-01-19T00:00:00-05:00  16h 19m 59s  uncovered
-
-    """
-  with_tool(() => {
-    expect run_command("gaps -", input: day_plan("2027-01-18", [ana]))
-      == CommandResult { exit_code: 1, stdout: expected }
-  })
-}
-
 const stat = `{"name": "stat", "reading_minutes": 20, "target_minutes": 60}`
 
 // Adds a kind of scan to a `day_plan`, after the one that it has.
 fn with_scan(source: Str, scan: Str) -> Text { source.replace(`60}]}]`, "60}]}, {scan}]") }
-
-// A reader in New York with one pattern all year. An approval is a site, and the fields of its
-// dates.
-fn candidate(name: Str, start: Str, end: Str, approvals: [(Str, Str)], more: Str = "") -> Text {
-  listed = approvals.map(((site, dates)) => "\{\"site\": \"{site}\", {dates}}").join(", ")
-  list = if more.contains("call_out_minutes") { "backup" } else { "shifts" }
-  """
-    \{"name": "{name}", "zone": "America/New_York", "specialties": ["neuro"],
-     "approvals": [{listed}], "{list}": [\{{all_year}, "start": "{start}", "end": "{end}"{more}}]}
-    """
-}
 
 test "only approvals takes --extend-only, and only once" with scenarios {
   command = each("gaps plan", "map plan", "approvals plan --extend-only")
@@ -334,172 +235,10 @@ fn period_plan(from: Str, through: Str, readers: [Text]) -> Text {
   day_plan(through, readers).replace(period + through, period + from)
 }
 
-// Gives leave to a `reader` or a `candidate`. Each entry is its `from` and its `through`.
-fn on_leave(person: Str, entries: [(Str, Str)]) -> Text {
-  listed = entries.map(((from, through)) => "\{\"from\": \"{from}\", \"through\": \"{through}\"}")
-  person.replace(`"approvals"`, "\"leave\": [{listed.join(", ")}], \"approvals\"")
-}
-
 fn expect_uncovered(command: Str, source: Str, stdout: Str) {
   with_tool(() => {
     expect run_command("{command} -", input: source) == CommandResult { exit_code: 1, stdout }
   })
-}
-
-test "leave cancels that reader's shifts from its first date through its last" with scenarios {
-  ana = on_leave(reader("Ana", days), [("2027-01-12", "2027-01-13")])
-  ben = on_leave(reader("Ben", days), [])
-  expected = """
-    Harbor, CT head, stat (20m to read, target 1h)
-    covered 24h 40m 2s, fragile 24h 40m 2s, uncovered 46h 39m 56s
-    from                       before                     length       cover      depends on
-    2027-01-11T00:00:00-05:00  2027-01-11T07:20:00-05:00  7h 20m       uncovered
-    2027-01-11T19:40:01-05:00  2027-01-12T07:20:00-05:00  11h 39m 59s  uncovered
-    2027-01-12T07:20:00-05:00  2027-01-12T19:40:01-05:00  12h 20m 1s   fragile    Ben
-    2027-01-12T19:40:01-05:00  2027-01-13T07:20:00-05:00  11h 39m 59s  uncovered
-    2027-01-13T07:20:00-05:00  2027-01-13T19:40:01-05:00  12h 20m 1s   fragile    Ben
-    2027-01-13T19:40:01-05:00  2027-01-14T07:20:00-05:00  11h 39m 59s  uncovered
-    2027-01-14T19:40:01-05:00  2027-01-15T00:00:00-05:00  4h 19m 59s   uncovered
-
-    """
-  expect_uncovered("gaps", period_plan("2027-01-11", "2027-01-14", [ana, ben]), expected)
-}
-
-test "leave cancels hours on call too, but not the night that runs into it" with scenarios {
-  working = reader("Ana", days.replace("20:00", "16:00"), backup: nights.replace("08:00", "06:00"))
-  ana = on_leave(working, [("2027-01-12", "2027-01-12")])
-  expected = """
-    Harbor, CT head, stat (20m to read, target 1h)
-    covered 0m, fragile 18h 10m 2s, uncovered 29h 49m 58s
-    from                       before                     cover      first reader  turnaround
-    2027-01-12T00:00:00-05:00  2027-01-12T05:25:01-05:00  fragile    Ana (backup)  35m
-    2027-01-12T05:25:01-05:00  2027-01-13T07:20:00-05:00  uncovered  Ana           26h 54m 59s down to 1h 1s
-    2027-01-13T07:20:00-05:00  2027-01-13T15:40:01-05:00  fragile    Ana           1h down to 20m
-    2027-01-13T15:40:01-05:00  2027-01-13T19:35:00-05:00  uncovered  Ana (backup)  4h 54m 59s down to 1h 1s
-    2027-01-13T19:35:00-05:00  2027-01-14T00:00:00-05:00  fragile    Ana (backup)  1h down to 35m
-
-    """
-  expect_uncovered("map", period_plan("2027-01-12", "2027-01-13", [ana]), expected)
-}
-
-test "leave is on the reader's own calendar" with scenarios {
-  working = reader("Ben", days.replace("20:00", "14:00"), zone: "Australia/Sydney")
-  ben = on_leave(working, [("2027-01-12", "2027-01-12")])
-  expected = """
-    Harbor, CT head, stat (20m to read, target 1h)
-    covered 0m, fragile 6h 20m 1s, uncovered 41h 39m 59s
-    from                       before                     length      cover      depends on
-    2027-01-11T00:00:00-05:00  2027-01-12T15:20:00-05:00  39h 20m     uncovered
-    2027-01-12T15:20:00-05:00  2027-01-12T21:40:01-05:00  6h 20m 1s   fragile    Ben
-    2027-01-12T21:40:01-05:00  2027-01-13T00:00:00-05:00  2h 19m 59s  uncovered
-
-    """
-  expect_uncovered("gaps", period_plan("2027-01-11", "2027-01-12", [ben]), expected)
-}
-
-test "approvals asks for no dates on which a reader is on leave" with scenarios {
-  ana = on_leave(candidate("Ana", "08:00", "20:00", []), [("2027-01-10", "2027-01-20")])
-  ben = on_leave(candidate("Ben", "08:00", "20:00", []), [("2027-01-11", "2027-01-12")])
-  expected = """
-    Harbor
-    covered 0m, fragile 0m, uncovered 96h
-    reader  approval  from        through     uncovered left  fragile left
-    Ben     new       2027-01-13  2027-01-14  71h 19m 58s     24h 40m 2s
-    still uncovered: CT head, stat, 71h 19m 58s
-
-    """
-  expect_uncovered("approvals", period_plan("2027-01-11", "2027-01-14", [ana, ben]), expected)
-}
-
-test "leave may overlap, come in any order, and run beyond the patterns" with scenarios {
-  ana = on_leave(reader("Ana", excepting(days, ["2027-12-26", "2027-12-29"])), [
-    ("2027-12-29", "2028-01-09"),
-    ("2027-12-28", "2027-12-30"),
-    ("2027-07-01", "2027-07-14"),
-  ])
-  expected = """
-    Harbor, CT head, stat (20m to read, target 1h)
-    covered 0m, fragile 12h 20m 1s, uncovered 131h 39m 59s
-    from                       before                     length        cover      depends on
-    2027-12-26T00:00:00-05:00  2027-12-27T07:20:00-05:00  31h 20m       uncovered
-    2027-12-27T07:20:00-05:00  2027-12-27T19:40:01-05:00  12h 20m 1s    fragile    Ana
-    2027-12-27T19:40:01-05:00  2028-01-01T00:00:00-05:00  100h 19m 59s  uncovered
-
-    """
-  expect_uncovered("gaps", period_plan("2027-12-26", "2027-12-31", [ana]), expected)
-}
-
-test "leave may last to the end of the calendar" with scenarios {
-  ana = on_leave(reader("Ana", days), [("2027-01-12", "9999-12-31")])
-  expected = """
-    Harbor, CT head, stat (20m to read, target 1h)
-    covered 0m, fragile 12h 20m 1s, uncovered 35h 39m 59s
-    from                       before                     length       cover      depends on
-    2027-01-11T00:00:00-05:00  2027-01-11T07:20:00-05:00  7h 20m       uncovered
-    2027-01-11T07:20:00-05:00  2027-01-11T19:40:01-05:00  12h 20m 1s   fragile    Ana
-    2027-01-11T19:40:01-05:00  2027-01-13T00:00:00-05:00  28h 19m 59s  uncovered
-
-    """
-  expect_uncovered("gaps", period_plan("2027-01-11", "2027-01-12", [ana]), expected)
-}
-
-test "leave whose dates are backwards is refused" with scenarios {
-  ana = on_leave(reader("Ana", days), [("2027-01-13", "2027-01-12")])
-  with_tool(() => {
-    expect_bad_plan(
-      period_plan("2027-01-11", "2027-01-14", [ana]),
-      "\"readers[0].leave[0]\": `through` is before `from`",
-    )
-  })
-}
-
-test "leave with the wrong year is refused" with scenarios {
-  ana = on_leave(reader("Ana", days), [("2027-01-11", "2027-01-11"), ("2026-01-12", "2026-01-13")])
-  with_tool(() => {
-    expect_bad_plan(
-      period_plan("2027-01-11", "2027-01-14", [ana]),
-      "Ana: the `leave` from 2026-01-12 is outside `from` to `through` of all their patterns",
-    )
-  })
-}
-
-test "leave that begins in the middle of a long shift, or of backup hours, is refused"
-    with scenarios {
-  from = each("2027-01-16", "2027-01-17")
-  working = each(reader("Ana", weekends), reader("Ana", days, backup: weekends))
-  source = day_plan(each("2027-01-17", "2027-07-06"), [on_leave(working, [(from, "2027-01-31")])])
-  message = "Ana: the `leave` from {from} begins in the middle of a shift, but leave cancels only "
-    + "a shift that starts on one of its dates. This one starts on 2027-01-15"
-  with_tool(() => expect_bad_plan(source, message))
-}
-
-test "either leave or `except` may cancel the long shift that the other falls in" with scenarios {
-  ana = each(
-    on_leave(reader("Ana", excepting(weekends, ["2027-01-15"])), [("2027-01-16", "2027-01-31")]),
-    on_leave(reader("Ana", excepting(weekends, ["2027-01-16"])), [("2027-01-11", "2027-01-15")]),
-    on_leave(reader("Ana", weekends), [("2027-01-16", "2027-01-31"), ("2027-01-15", "2027-01-15")]),
-  )
-  expected = """
-    Harbor, CT head, stat (20m to read, target 1h)
-    covered 0m, fragile 0m, uncovered 24h
-    from                       before                     length  cover      depends on
-    2027-01-16T00:00:00-05:00  2027-01-17T00:00:00-05:00  24h     uncovered
-
-    """
-  expect_uncovered("gaps", day_plan("2027-01-16", [ana]), expected)
-}
-
-test "a long shift that ends on the first date of leave keeps its hours" with scenarios {
-  ana = on_leave(reader("Ana", weekends), [("2027-01-18", "2027-01-31")])
-  expected = """
-    Harbor, CT head, stat (20m to read, target 1h)
-    covered 0m, fragile 7h 40m 1s, uncovered 16h 19m 59s
-    from                       before                     length       cover      depends on
-    2027-01-18T00:00:00-05:00  2027-01-18T07:40:01-05:00  7h 40m 1s    fragile    Ana
-    2027-01-18T07:40:01-05:00  2027-01-19T00:00:00-05:00  16h 19m 59s  uncovered
-
-    """
-  expect_uncovered("gaps", day_plan("2027-01-18", [ana]), expected)
 }
 
 fn overlapping(earlier: Str, later: Str) -> Text {

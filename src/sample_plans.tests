@@ -67,11 +67,19 @@ pub fn Pattern.with_call_out(self, minutes: Int) -> Pattern {
   Pattern { ..self, call_out_minutes: minutes }
 }
 
+pub fn Pattern.excepting(self, except: List<Text>) -> Pattern { Pattern { ..self, except } }
+
+pub const days = daily("08:00", "20:00")
+pub const nights = daily("20:00", "08:00")
 pub const weekdays: List<Text> = ["mon", "tue", "wed", "thu", "fri"]
 
 // A plan for one day of stat scans at one site.
 pub fn day_plan(date: Str, readers: List<Reader>, site_zone: Str = "America/New_York") -> Plan {
   Plan { period: day(date), sites: [Site { zone: site_zone }], readers }
+}
+
+pub fn period_plan(from: Str, through: Str, readers: List<Reader>) -> Plan {
+  Plan { period: dates(from, through), readers }
 }
 
 // Replaces every `was`. A miss stops the test, which would otherwise go on with the wrong plan.
