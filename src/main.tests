@@ -169,185 +169,12 @@ test "a plan that can't be read is refused" with scenarios {
   })
 }
 
-// A plan for one day of stat scans at one site.
-fn day_plan(date: Str, readers: [Text], site_zone: Str = "America/New_York") -> Text {
-  """
-    \{"period": \{"from": "{date}", "through": "{date}"},
-     "sites": [\{"name": "Harbor", "zone": "{site_zone}"}],
-     "scans": [\{"name": "CT head", "specialty": "neuro",
-       "urgencies": [\{"name": "stat", "reading_minutes": 20, "target_minutes": 60}]}],
-     "readers": [{readers.join(", ")}]}
-    """
-}
-
-// `shift` and `backup` are each the fields of one pattern.
-fn reader(name: Str, shift: Str, backup: Str? = none, zone: Str = "America/New_York") -> Text {
-  on_call = backup.map(fields => "\{{fields}, \"call_out_minutes\": 15}") else ""
-  """
-    \{"name": "{name}", "zone": "{zone}", "specialties": ["neuro"],
-     "approvals": [\{"site": "Harbor", {all_year}}],
-     "shifts": [\{{shift}}], "backup": [{on_call}]}
-    """
-}
-
-const all_year = `"from": "2027-01-01", "through": "2027-12-31"`
-const days = all_year + `, "start": "08:00", "end": "20:00"`
-const nights = all_year + `, "start": "20:00", "end": "08:00"`
-
-fn expect_bad_plan(source: Str, message: Str) {
-  expect run_command("gaps -", input: source) == refused("bad plan: {message}")
-  expect run_command("map - --urgency stat", input: source) == refused("bad plan: {message}")
-  expect run_command("approvals -", input: source) == refused("bad plan: {message}")
-}
-
-test "a zone that's given by its letters is refused" with scenarios {
-  zone = each("EST", "GMT", "CET", "EST5EDT", "Japan")
-  reason = "the time zone \"{zone}\" isn't accepted. Use a place, such as America/New_York"
-  with_tool(() => {
-    readers = [reader("Ana", days, zone: zone), reader("Ben", nights)]
-    expect_bad_plan(day_plan("2027-07-06", readers), "Ana: {reason}")
-
-    cleo = reader("Cleo", days, zone: "Europe/London")
-    expect_bad_plan(day_plan("2027-07-06", [cleo], site_zone: zone), "Harbor: {reason}")
-  })
-}
-
-fn excepting(pattern: Str, dates: List<Text>) -> Text {
-  "{pattern}, \"except\": {json.encode(dates)}"
-}
-
-const stat = `{"name": "stat", "reading_minutes": 20, "target_minutes": 60}`
-
-// Adds a kind of scan to a `day_plan`, after the one that it has.
-fn with_scan(source: Str, scan: Str) -> Text { source.replace(`60}]}]`, "60}]}, {scan}]") }
-
 test "only approvals takes --extend-only, and only once" with scenarios {
   command = each("gaps plan", "map plan", "approvals plan --extend-only")
   with_tool(() => {
     result = run_command("{command} --extend-only")
     expect result.exit_code == 2 and result.stdout == "" and result.stderr.contains("--extend-only")
   })
-}
-
-// A `day_plan` with a longer period.
-fn period_plan(from: Str, through: Str, readers: [Text]) -> Text {
-  period = `"period": {"from": "`
-  day_plan(through, readers).replace(period + through, period + from)
-}
-
-fn expect_uncovered(command: Str, source: Str, stdout: Str) {
-  with_tool(() => {
-    expect run_command("{command} -", input: source) == CommandResult { exit_code: 1, stdout }
-  })
-}
-
-fn overlapping(earlier: Str, later: Str) -> Text {
-  "Ana: one pattern's shifts that start on {earlier} and {later} overlap. "
-    + "`from` and `through` are dates on which shifts start"
-}
-
-test "one weekend that's entered with its first and last dates is refused" with scenarios {
-  weekend = `"from": "2027-04-02", "through": "2027-04-05", `
-    + `"start": "17:00", "end": "08:00", "ends_days_later": 3`
-  source = period_plan("2027-04-06", "2027-04-07", [reader("Ana", weekend)])
-  with_tool(() => expect_bad_plan(source, overlapping("2027-04-02", "2027-04-03")))
-}
-
-test "backup hours that overlap by a minute are refused, even far from the period" with scenarios {
-  on_call = `"from": "2027-10-02", "through": "2027-10-03", `
-    + `"start": "08:00", "end": "08:01", "ends_days_later": 1`
-  source = day_plan("2027-04-05", [reader("Ana", days, backup: on_call)])
-  with_tool(() => expect_bad_plan(source, overlapping("2027-10-02", "2027-10-03")))
-}
-
-// New York's clocks skip from 02:00 to 03:00 on 14 March, so in real time these would only touch.
-test "shifts overlap by the plan's times, even if the clocks skip those" with scenarios {
-  long_days = `"from": "2027-03-13", "through": "2027-03-14", `
-    + `"start": "02:10", "end": "02:50", "ends_days_later": 1`
-  source = day_plan("2027-03-14", [reader("Ana", long_days)])
-  with_tool(() => expect_bad_plan(source, overlapping("2027-03-13", "2027-03-14")))
-}
-
-test "a shift may touch the next, or overlap a cancelled one or another pattern's" with scenarios {
-  around_the_clock = all_year + `, "start": "08:00", "end": "08:00"`
-  handover = all_year + `, "start": "07:00", "end": "09:00"`
-  weeks = `"from": "2027-03-29", "through": "2027-04-12", "days": ["mon"], `
-    + `"start": "08:00", "end": "09:00", "ends_days_later": 7`
-  readers = [
-    reader("Ana", around_the_clock + `}, {` + handover, zone: "UTC"),
-    reader("Ben", excepting(weeks, ["2027-04-05"]), zone: "UTC"),
-  ]
-  expected = """
-    Harbor, CT head, stat (20m to read, target 1h)
-    covered 8h 40m 1s, fragile 15h 19m 59s, uncovered 0m
-    from                       before                     length       cover    depends on
-    2027-04-05T08:40:01+00:00  2027-04-06T00:00:00+00:00  15h 19m 59s  fragile  Ana
-
-    """
-  with_tool(() => {
-    expect run_command("gaps -", input: day_plan("2027-04-05", readers, site_zone: "UTC"))
-      == CommandResult { stdout: expected }
-  })
-}
-
-// Each name is written as in JSON, and all work the same hours.
-fn plan_with_names(names: [Str]) -> Text {
-  day_plan("2027-04-05", names.map(name => reader(name, days)))
-}
-
-test "one person can't pass for two by a Turkish capital" with scenarios {
-  (name, again) = each(("Ayşe Yılmaz", "Ayşe YILMAZ"), ("Ali Demir", "Ali DEMİR"))
-  source = plan_with_names([name, again])
-  with_tool(() => expect_bad_plan(source, "two readers are named \"{again}\""))
-}
-
-test "one person can't pass for two by a control character" with scenarios {
-  command = each("gaps", "map", "approvals")
-  source = plan_with_names(["Ana Ruiz", each(`Ana Ruiz\u0000`, `Ana Ruiz\u007f`, `Ana Ruiz\u009d`)])
-  with_tool(() => {
-    result = run_command("{command} -", input: source)
-    expect result.exit_code == 2 and result.stdout == ""
-    expect result.stderr.starts_with(`cover: bad plan: two readers are named "Ana Ruiz`)
-  })
-}
-
-test "a name that's only a blank Braille cell is refused" with scenarios {
-  source = plan_with_names([`\u2800`])
-  with_tool(() => expect_bad_plan(source, `"readers[0].name": can't be blank`))
-}
-
-test "one person can't pass for two by an accent, a space or punctuation" with scenarios {
-  (name, again) = each(
-    ("Seán O'Neil", "Sean O’Neil"),
-    ("A. Ruiz", "A.Ruiz"),
-    ("Νίκος", "ΝΙΚΟΣ"),
-    ("山田 太郎", "山田太郎"),
-  )
-  source = plan_with_names([name, again])
-  with_tool(() => expect_bad_plan(source, "two readers are named \"{again}\""))
-}
-
-test "a symbol tells scans apart, and a digit readers, and both are printed as typed"
-    with scenarios {
-  mornings = all_year + `, "start": "08:00", "end": "12:00"`
-  readers = [
-    reader("Seán O'Neil", days, zone: "UTC"),
-    reader("Seán O'Neil 2", mornings, zone: "UTC"),
-  ]
-  source = with_scan(
-    day_plan("2027-04-05", readers, site_zone: "UTC").replace("CT head", "CT C+"),
-    `{"name": "CT C-", "specialty": "neuro", "urgencies": [` + stat + "]}",
-  )
-  blocks = ["CT C+", "CT C-"].map(scan => """
-    Harbor, {scan}, stat (20m to read, target 1h)
-    covered 4h 20m 1s, fragile 8h, uncovered 11h 39m 59s
-    from                       before                     length      cover      depends on
-    2027-04-05T00:00:00+00:00  2027-04-05T07:20:00+00:00  7h 20m      uncovered
-    2027-04-05T11:40:01+00:00  2027-04-05T19:40:01+00:00  8h          fragile    Seán O'Neil
-    2027-04-05T19:40:01+00:00  2027-04-06T00:00:00+00:00  4h 19m 59s  uncovered
-
-    """)
-  expect_uncovered("gaps", source, blocks.join("\n"))
 }
 
 test "lost output has its own exit code" with scenarios {

@@ -1,7 +1,7 @@
 // Time zones, and the changes of their clocks.
 import server/scenarios
-import ../main { expect_report }
-import ../sample_plans { Reader, day_plan, once }
+import ../main { expect_refusal, expect_report }
+import ../sample_plans { Reader, day_plan, days, nights, once }
 
 test "a handover in the hour that repeats leaves that hour with nobody" with scenarios {
   ana = Reader { name: "Ana", shifts: [once("2027-11-06", "17:00", "01:00")] }
@@ -31,4 +31,15 @@ test "a shift whose start the clocks skip begins when they jump" with scenarios 
 
     """
   expect_report("gaps", day_plan("2027-03-14", [ana]), 1, expected)
+}
+
+test "a zone that's given by its letters is refused" with scenarios {
+  zone = each("EST", "GMT", "CET", "EST5EDT", "Japan")
+  reason = "the time zone \"{zone}\" isn't accepted. Use a place, such as America/New_York"
+  ana = Reader { name: "Ana", zone, shifts: [days] }
+  ben = Reader { name: "Ben", shifts: [nights] }
+  expect_refusal(day_plan("2027-07-06", [ana, ben]), "Ana: {reason}")
+
+  cleo = Reader { name: "Cleo", zone: "Europe/London", shifts: [days] }
+  expect_refusal(day_plan("2027-07-06", [cleo], site_zone: zone), "Harbor: {reason}")
 }
