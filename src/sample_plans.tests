@@ -82,6 +82,8 @@ pub fn period_plan(from: Str, through: Str, readers: List<Reader>) -> Plan {
   Plan { period: dates(from, through), readers }
 }
 
+pub const example: Str = embed "../examples/group.json"
+
 // Replaces every `was`. A miss stops the test, which would otherwise go on with the wrong plan.
 pub fn edited(source: Str, was: Str, now: Str) -> Text {
   require source.contains(was)

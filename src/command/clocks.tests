@@ -1,7 +1,17 @@
 // Time zones, and the changes of their clocks.
-import server/scenarios
-import ../main { expect_refusal, expect_report }
-import ../sample_plans { Reader, day_plan, days, nights, once }
+import server/scenarios { run_command }
+import ../main { expect_refusal, expect_report, with_tool }
+import ../sample_plans { Reader, day_plan, days, example, nights, once }
+
+test "each site's times are printed on its own clock" with scenarios {
+  command = each("gaps", "map")
+  with_tool(() => {
+    (harbor, rest) = run_command("{command} plan").stdout.cut_text("Lakeside")
+    lakeside = rest else panic("Lakeside is reported")
+    expect harbor.contains("-04:00") and not harbor.contains("-06:00")
+    expect lakeside.contains("-06:00") and not lakeside.contains("-04:00")
+  })
+}
 
 test "a handover in the hour that repeats leaves that hour with nobody" with scenarios {
   ana = Reader { name: "Ana", shifts: [once("2027-11-06", "17:00", "01:00")] }
