@@ -1,69 +1,40 @@
 import random { Rng }
-import ./clock_model
 import ./roster { Approval, Duty }
-import ./spans { Span }
-import ./verdicts { Timing }
+import ./samples { head_scan, hour, hours, instant_scan, north, on_duty, on_shift }
 
-const hour = 3600
-
-fn hours(from: Int, until: Int) -> Span { Span { from: from * hour, until: until * hour } }
-
-fn scan(specialty: Str, target: spans.Seconds) -> Scan {
-  Scan {
-    site: "North",
-    kind: "CT",
-    urgency: "any",
-    specialty,
-    timing: Timing { reading: 1, target },
-  }
-}
-
-fn north() -> Site {
-  Site { name: "North", clock: clock_model.clock("UTC"), period: hours(0, 48), scans: [] }
-}
-
+const period = hours(0, 48)
 const lapsed = hours(-48, -24)
 
-fn reader(shifts: List<Span>, approved: List<Span> = []) -> Reader {
-  Reader {
-    name: "someone",
-    specialties: ["neuro"],
-    approvals: approved.map(valid => Approval { site: "North", valid }),
-    duties: [Duty { shifts }],
-  }
-}
-
-// A reading takes one second and can't wait, so a reader's arrivals are just their hours.
 fn listed(readers: [Reader], extend_only: Bool = false) -> List<Size> {
-  advise(readers, north(), [scan("neuro", 1)], extend_only).rows.map(row => row.reader)
+  advise(readers, north(period), [instant_scan], extend_only).rows.map(row => row.reader)
 }
 
 test "an hour less uncovered beats any amount less fragile" {
-  working = reader([hours(0, 20)], [hours(0, 48)])
-  expect listed([working, reader([hours(0, 21)]), reader([hours(30, 32)])]) == [2, 1]
+  working = on_shift(hours(0, 20), [period])
+  expect listed([working, on_shift(hours(0, 21)), on_shift(hours(30, 32))]) == [2, 1]
 }
 
 test "a tie goes to the least fragile time, then to an extension, then to the first in the plan" {
-  working = reader([hours(0, 1)], [hours(0, 48)])
-  new = reader([hours(1, 9)])
-  extension = reader([hours(1, 9)], [lapsed])
-  expect listed([working, extension, reader([hours(0, 9)])]) == [2, 1]
+  working = on_shift(hours(0, 1), [period])
+  new = on_shift(hours(1, 9))
+  extension = on_shift(hours(1, 9), [lapsed])
+  expect listed([working, extension, on_shift(hours(0, 9))]) == [2, 1]
   expect listed([new, new, extension]) == [2, 0]
 }
 
 test "a reader whose hours were taken by the rows above falls behind" {
-  readers = [reader([hours(0, 10)]), reader([hours(0, 9)]), reader([hours(20, 21)])]
+  readers = [on_shift(hours(0, 10)), on_shift(hours(0, 9)), on_shift(hours(20, 21))]
   expect listed(readers) == [0, 2, 1]
 }
 
 test "a new reader can be left out of the choosing" {
-  readers = [reader([hours(0, 10)]), reader([hours(0, 9)], [lapsed])]
+  readers = [on_shift(hours(0, 10)), on_shift(hours(0, 9), [lapsed])]
   expect listed(readers, extend_only: true) == [1]
 }
 
 test "with no readers or no scans, there are no rows" {
   expect listed([]).is_empty()
-  expect advise([reader([hours(0, 9)])], north(), [], false) == Advice {
+  expect advise([on_shift(hours(0, 9))], north(period), [], false) == Advice {
     as_written: Totals { covered: 0, fragile: 0, uncovered: 0 },
     rows: [],
     still_uncovered: [],
@@ -78,14 +49,14 @@ fn drawn_reader(edit rng: Rng) -> Reader {
   })
 
   Reader {
-    ..reader(shifts, rng.sample([lapsed, hours(0, 24), hours(24, 48)], rng.below(2))),
+    ..on_duty([Duty { shifts }], rng.sample([lapsed, hours(0, 24), hours(24, 48)], rng.below(2))),
     specialties: rng.sample(["neuro", "chest"], rng.between(1, 2)),
   }
 }
 
 // The uncovered time and the fragile time, from a whole analysis.
 fn time_left(readers: [Reader], scans: [Scan]) -> (Int, Int) {
-  totals = scans.map(each => coverage.analyze(readers, each, north().period).totals())
+  totals = scans.map(each => coverage.analyze(readers, each, period).totals())
   (totals.sum(each => each.uncovered), totals.sum(each => each.fragile))
 }
 
@@ -95,8 +66,9 @@ test "a long list is the one that comes of trying every reader for every row" (
 ) {
   var rng = random.new(seed)
   var readers = List.filled_by(16, _ => drawn_reader(edit rng))
-  scans = [scan("neuro", 1), scan("chest", 4 * hour + 1)]
-  found = advise(readers, north(), scans, extend_only)
+  chest = Scan { ..head_scan(reading: 1, target: 4 * hour + 1), specialty: "chest" }
+  scans = [instant_scan, chest]
+  found = advise(readers, north(period), scans, extend_only)
 
   var expected = List<(Int, Int, Bool, Size)>()
   loop {

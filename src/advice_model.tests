@@ -1,5 +1,5 @@
-// A slow model of `approvals`, written from the ticket. It tries every reader, and then every date,
-// on a plan_model.Group.
+// A slow model of `approvals`, written from README.md and NOTES.md. It tries every reader, and then
+// every date, on a plan_model.Group.
 import time { Date }
 import ./plan_model { Approval, Group, Person, Section }
 import ./report_model { length }

@@ -1,6 +1,6 @@
 // Compares the library with a model that tries every reader, at every start, for every arrival.
 import ./roster { Approval, Duty }
-import ./verdicts { Timing }
+import ./samples { head_scan }
 
 // A small world, so that shifts, approvals and targets often touch or tie.
 type Tick = Int where 0 <= it <= 16
@@ -59,8 +59,7 @@ test "a reader's timely arrivals agree with the model" (
   reading: Short,
   target: Tick,
 ) {
-  timing = Timing { reading, target }
-  scan = Scan { site: "North", kind: "CT head", urgency: "stat", specialty: "neuro", timing }
+  scan = head_scan(reading, target)
   found = person.reader().timely_arrivals(scan, Span { from: 2, until: 22 })
   for arrival in 0..end_of_time {
     is_in_time =
@@ -70,8 +69,7 @@ test "a reader's timely arrivals agree with the model" (
 }
 
 test "every arrival agrees with the model" (people: People, reading: Short, target: Tick) {
-  timing = Timing { reading, target }
-  scan = Scan { site: "North", kind: "CT head", urgency: "stat", specialty: "neuro", timing }
+  scan = head_scan(reading, target)
   found = analyze(people.map(person => person.reader()), scan, Span { from: 2, until: 22 })
   expect found.at(1) is none and found.at(22) is none
   var seconds = [0; 3]  // With no reader in time, with one, and with more.
@@ -93,7 +91,7 @@ test "every arrival agrees with the model" (people: People, reading: Short, targ
 
     verdict = found.at(arrival) else panic("the arrival is in the period")
     first = verdict.first.map(
-      window => (window.finish(timing, arrival), window.role is :backup(_), window.reader)
+      window => (window.finish(scan.timing, arrival), window.role is :backup(_), window.reader)
     )
     expect first == finishes.sorted().first()
     expect verdict.cover == cover

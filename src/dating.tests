@@ -1,20 +1,9 @@
-import ./clock_model
-import ./roster { Approval, Duty }
-import ./spans { Instant }
-import ./verdicts { Timing }
-
-const hour = 3600
-
-// Times are in hours from the start of 1 January 1970, on a site's clock that shows UTC.
-fn hours(from: Int, until: Int) -> Span { Span { from: from * hour, until: until * hour } }
+import ./roster { Duty }
+import ./samples { head_scan, hour, hours, north, on_duty }
 
 // A reading takes two hours.
 fn need(arrivals: List<Span>, target_hours: Int) -> Need {
-  timing = Timing { reading: 2 * hour, target: target_hours * hour }
-  Need {
-    scan: Scan { site: "North", kind: "CT", urgency: "any", specialty: "neuro", timing },
-    arrivals,
-  }
+  Need { scan: head_scan(reading: 2 * hour, target: target_hours * hour), arrivals }
 }
 
 fn at(arrival_hour: Int) -> Span {
@@ -24,10 +13,7 @@ fn at(arrival_hour: Int) -> Span {
 
 // The days of January on which the approval begins and ends.
 fn days_for(needs: [Need], duties: List<Duty>, approved: List<Span> = []) -> (Int, Int) {
-  approvals = approved.map(valid => Approval { site: "North", valid })
-  reader = Reader { name: "Ana", specialties: ["neuro"], approvals, duties }
-  site = Site { name: "North", clock: clock_model.clock("UTC"), period: hours(0, 72), scans: [] }
-  dates = dates_for(needs, reader, site)
+  dates = dates_for(needs, on_duty(duties, approved), north(hours(0, 72)))
   (dates.from.day_number() + 1, dates.through.day_number() + 1)
 }
 

@@ -1,4 +1,4 @@
-fn span(from: Instant, until: Instant) -> Span { Span { from, until } }
+import ./samples { span }
 
 test "spans that touch or overlap are joined, in whatever order they come" {
   expect union([span(5, 9), span(0, 5), span(6, 7)]) == [span(0, 9)]

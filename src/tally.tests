@@ -1,36 +1,19 @@
-import ./roster { Approval, Duty }
-import ./verdicts { Timing }
+import ./samples { head_scan, instant_scan, on_shift, span }
 
-const period = Span { from: 0, until: 100 }
-
-// A reading takes one second and can't wait, so a reader's arrivals are just their hours.
-const head = Scan {
-  site: "North",
-  kind: "CT head",
-  urgency: "stat",
-  specialty: "neuro",
-  timing: Timing { reading: 1, target: 1 },
-}
-
-fn span(from: spans.Instant, until: spans.Instant) -> Span { Span { from, until } }
-
-fn reader(shift: Span, approved: [Span]) -> Reader {
-  Reader {
-    name: "someone",
-    specialties: ["neuro"],
-    approvals: approved.map(valid => Approval { site: "North", valid }),
-    duties: [Duty { shifts: [shift] }],
-  }
-}
+const period = span(0, 100)
 
 test "nobody gains by being their own second reader" {
-  tally = Tally([reader(span(0, 50), [span(0, 20)])], head, period)
+  tally = Tally([on_shift(span(0, 50), [span(0, 20)])], instant_scan, period)
   expect tally.gain(0) == [span(20, 50)]
 }
 
 test "a gain leaves out what's covered, and the gaps closed leave out what's fragile too" {
-  readers = [reader(span(0, 20), [period]), reader(span(0, 40), [period]), reader(span(10, 60), [])]
-  tally = Tally(readers, head, period)
+  readers = [
+    on_shift(span(0, 20), [period]),
+    on_shift(span(0, 40), [period]),
+    on_shift(span(10, 60), []),
+  ]
+  tally = Tally(readers, instant_scan, period)
   expect tally.gain(2) == [span(20, 60)]
   expect tally.gaps_closed(2) == [span(40, 60)]
 }
@@ -45,9 +28,9 @@ test "after each approval, the totals are those of a new analysis" (
   people: List<Person>,
   approved: List<Tick>,
 ) {
-  scan = Scan { ..head, timing: Timing { reading: 15, target: 25 } }
+  scan = head_scan(reading: 15, target: 25)
   var readers =
-    people.map(person => reader(person.shift.span(), person.approved.map(hours => hours.span())))
+    people.map(person => on_shift(person.shift.span(), person.approved.map(hours => hours.span())))
   var tally = Tally(readers, scan, period)
   expect tally.totals() == coverage.analyze(readers, scan, period).totals()
   for id in approved.filter(id => id < readers.size) {
