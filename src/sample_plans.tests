@@ -90,3 +90,10 @@ pub fn edited(source: Str, was: Str, now: Str) -> Text {
 
   source.replace(was, now)
 }
+
+// The example after several edits, in order.
+pub fn example_with(edits: [(Str, Str)]) -> Text {
+  var source: Text = example
+  for (was, now) in edits { source = edited(source, was, now) }
+  source
+}
