@@ -9,6 +9,7 @@ import ./src/coverage
 import ./src/dating
 import ./src/plan
 import ./src/roster
+import ./src/sites
 import ./src/spans
 import ./src/timeline
 import ./src/verdicts
@@ -19,7 +20,7 @@ pub type Span = spans.Span
 
 // What a planner supplies.
 pub type Plan = plan.Plan
-pub type Site = plan.Site
+pub type Site = sites.Site
 pub type Scan = roster.Scan
 pub type Timing = verdicts.Timing
 pub type Reader = roster.Reader

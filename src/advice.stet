@@ -1,9 +1,9 @@
 // Says which further approvals at a site would close its gaps.
 import ./coverage { Totals, depth, seconds_at }
 import ./dating { Dates, Need }
-import ./plan { Site }
 import ./roster { Reader, Scan }
 import ./rota
+import ./sites { Site }
 import ./spans { Instant, Span }
 import ./tally { Tally, brings_gain, would_help }
 

@@ -1,8 +1,8 @@
 // Finds the dates that a further approval needs, for a reader to meet some arrivals' targets.
 import time { Date }
-import ./plan { Site }
 import ./roster { Reader, Scan }
 import ./rota
+import ./sites { Site }
 import ./spans { Instant, Span }
 
 // Arrivals of one scan, in order, that the reader could meet if approved at all times.

@@ -4,9 +4,10 @@ import io
 import system
 import ./advice
 import ./coverage { Coverage }
-import ./plan { Plan, Site }
+import ./plan { Plan }
 import ./report
 import ./roster { Scan }
+import ./sites { Site }
 
 // Finds the hours when scans would have no qualified radiologist to read them in time.
 type Command =

@@ -8,24 +8,12 @@ import zone { Zone }
 import ./coverage
 import ./roster { Approval, Duty, Reader, Scan }
 import ./rota { Dates, Pattern }
+import ./sites { Site }
 import ./spans { Instant, Span }
 import ./spelling
 import ./verdicts { Cover, Role, Timing }
 
 part plan_meaning
-
-// The period runs from midnight to midnight on each site's own clock.
-pub data Site { name: Text, clock: Zone, period: Span, scans: List<Scan> }
-
-// Writes a time on the site's clock. The offset tells the two halves of a repeated hour apart.
-pub fn Site.timestamp(self, instant: Instant) -> Text {
-  moment = Moment.from_seconds(instant)
-  shown = @clock.format("%FT%T%:z", moment)
-
-  // %:z stops at the minutes, but some offsets had seconds too, until 1972.
-  odd_seconds = @clock.offset_at(moment).seconds.abs() % 60
-  if odd_seconds == 0 { shown } else { "{shown}:{odd_seconds.zero_pad(2)}" }
-}
 
 // Shifts are followed as far as `horizon`, which is past the target of every scan in the period.
 pub data Plan { sites: List<Site>, readers: List<Reader>, horizon: Instant }

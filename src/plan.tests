@@ -5,7 +5,7 @@ import ./draw
 import ./plan_model { Group, Kind }
 import ./sample_plans { edited, example, example_with }
 
-fn instant(text: Str) -> Instant { (time.parse(text) else panic("a valid time")).seconds() }
+pub fn instant(text: Str) -> Instant { (time.parse(text) else panic("a valid time")).seconds() }
 
 // Why the example is refused once `was` is replaced by `now`.
 pub fn refusal(was: Str, now: Str) -> Text {
@@ -104,32 +104,6 @@ test "a reader has an approval at a site, even if the site's calendar skips its 
   expect readers[1].approvals.map(approval => approval.site) == ["Lakeside"]
   expect readers.map(reader => reader.has_approval("Harbor")) == [true, true, true]
   expect readers.map(reader => reader.has_approval("Lakeside")) == [true, true, false]
-}
-
-test "a timestamp keeps the seconds of its offset" {
-  site = parse(edited(example, "America/Chicago", "Africa/Monrovia")).sites[1]
-  expect site.timestamp(instant("1971-06-07T00:44:30Z")) == "1971-06-07T00:00:00-00:44:30"
-}
-
-fn read_timestamp(printed: Str) -> Int {
-  offset = time.TimeOfDay.parse(printed[20..]) else panic("a valid offset")
-  sign = if printed[19] == '-' { -1 } else { 1 }
-  instant("{printed[..19]}Z") - sign * offset.ms_since_midnight() / 1000
-}
-
-test "a timestamp names its own instant, on both sides of every zone's changes up to 2040" {
-  harbor = parse(example).sites[0]
-  for name in tzdata.names() {
-    site = Site { ..harbor, clock: clock_model.clock(name) }
-    var at = Moment.from_seconds(instant("2041-01-01T00:00:00Z"))
-    loop {
-      for second in [at.seconds() - 1, at.seconds()] {
-        expect read_timestamp(site.timestamp(second)) == second
-      }
-
-      at = site.clock.previous_change(at) else break
-    }
-  }
 }
 
 test "a name that refers to nothing is refused" {

@@ -3,8 +3,9 @@ import printf
 import unicode
 import ./advice { Advice }
 import ./coverage { Coverage, Totals }
-import ./plan { Plan, Site }
+import ./plan { Plan }
 import ./roster { Scan }
+import ./sites { Site }
 import ./spans { Span }
 import ./verdicts { Window }
 

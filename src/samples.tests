@@ -1,8 +1,8 @@
 // Spans, scans and readers that the small tests share. They're built with no plan file, at a site
 // named North.
 import ./clock_model
-import ./plan { Site }
 import ./roster { Approval, Duty, Reader, Scan }
+import ./sites { Site }
 import ./spans { Instant, Seconds, Span }
 import ./verdicts { Timing }
 
