@@ -5,8 +5,8 @@
 pub module
 
 import ./src/advice
+import ./src/calendar
 import ./src/coverage
-import ./src/dating
 import ./src/plan
 import ./src/roster
 import ./src/sites
@@ -39,7 +39,7 @@ pub type Cover = verdicts.Cover
 pub type Advice = advice.Advice
 pub type Row = advice.Row
 pub type Kind = advice.Kind
-pub type Dates = dating.Dates
+pub type Dates = calendar.Dates
 pub type Gap = advice.Gap
 pub type Invalid = plan.Invalid
 

@@ -1,8 +1,8 @@
 // Says which further approvals at a site would close its gaps.
+import ./calendar { Dates }
 import ./coverage { Totals, depth, seconds_at }
-import ./dating { Dates, Need }
+import ./dating { Need }
 import ./roster { Reader, Scan }
-import ./rota
 import ./sites { Site }
 import ./spans { Instant, Span }
 import ./tally { Tally, brings_gain, would_help }
@@ -29,7 +29,6 @@ pub fn advise(readers: [Reader], site: Site, scans: [Scan], extend_only: Bool) -
 
   claim every row in result.rows {
     is_eligible(row.reader, row.kind, readers, site, extend_only)
-      and row.dates.from <= row.dates.through
   }
 
   // Each row's totals are exact, each improves some cover, and after the last nothing could.
@@ -80,7 +79,6 @@ fn add_row(
     and every scan in scans { scan.site == site.name }
   proved require chosen.reader < readers.size and has_gain(chosen.reader, tallies)
   claim result.reader == chosen.reader and result.kind == chosen.kind
-  claim result.dates.from <= result.dates.through
   claim have_rows(readers, [result], old readers, site)
   claim follow(tallies, readers, scans, site.period)
   claim are_sums(result.left, readers, scans, site.period)

@@ -20,8 +20,8 @@ spec fn is_eligible(
 // A row's dates mean what they would in a plan.
 spec fn approves(row: Row, id: Int, time: Int, site: Site) -> Bool {
   row.reader == id
-    and rota.date_begins(row.dates.from, site.clock) <= time
-    and time < rota.date_ends(row.dates.through, site.clock)
+    and calendar.date_begins(row.dates.from, site.clock) <= time
+    and time < calendar.date_ends(row.dates.through, site.clock)
 }
 
 // Whether `amended` is the readers with the rows added. Approvals at other sites may differ too.

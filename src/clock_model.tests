@@ -6,7 +6,8 @@
 import time { Date, TimeOfDay }
 import tzdata
 import zone { Zone }
-import ./rota { Dates, Pattern }
+import ./calendar { Dates }
+import ./rota { Pattern }
 import ./spans { Span }
 
 pub const quarter = 15 * 60

@@ -1,5 +1,6 @@
 // Finds the dates that a further approval needs, for a reader to meet some arrivals' targets.
 import time { Date }
+import ./calendar { Dates }
 import ./roster { Reader, Scan }
 import ./rota
 import ./sites { Site }
@@ -7,12 +8,6 @@ import ./spans { Instant, Span }
 
 // Arrivals of one scan, in order, that the reader could meet if approved at all times.
 pub data Need { scan: Scan, arrivals: List<Span> }
-
-// Both are included, and are on the site's clock.
-pub data Dates { from: Date, through: Date }
-
-// The time for which an approval with these dates holds. It's none if the site skipped them all.
-pub fn Dates.valid_at(self, site: Site) -> Span? { rota.whole_days(@from, @through, site.clock) }
 
 pub spec fn Need.is_met(self, added: Span, reader: Reader) -> Bool {
   every arrival: Instant {
@@ -41,27 +36,26 @@ pub fn dates_for(needs: [Need], reader: Reader, site: Site) -> Dates {
   proved require are_at(needs, site)
   proved require every need in needs { need.is_met(spans.all_time, reader) }
   claim suffice(result, needs, reader, site)
-  claim result.from <= result.through
 
   widest = widest_dates(needs, site)
   prove suffice(widest, needs, reader, site)
   through = furthest_date(widest.through, widest.from, date => {
-    Dates { ..widest, through: date }.meet(needs, reader, site)
+    are_enough(Dates { ..widest, through: date }, needs, reader, site)
   })
 
   from = furthest_date(widest.from, through, date => {
-    Dates { from: date, through }.meet(needs, reader, site)
+    are_enough(Dates { from: date, through }, needs, reader, site)
   })
 
   Dates { from, through }
 }
 
 // Whether an approval with these dates is enough, together with those that the reader has.
-fn Dates.meet(self, needs: [Need], reader: Reader, site: Site) -> Bool {
+fn are_enough(dates: Dates, needs: [Need], reader: Reader, site: Site) -> Bool {
   proved require are_at(needs, site)
-  claim if result { suffice(self, needs, reader, site) }
+  claim if result { suffice(dates, needs, reader, site) }
 
-  valid = @valid_at(site) else return false
+  valid = dates.valid_at(site) else return false
   approved = reader.with_approval(site.name, valid)
   needs.all(need => {
     spans.difference(need.arrivals, approved.timely_arrivals(need.scan, site.period)).is_empty()
@@ -70,7 +64,6 @@ fn Dates.meet(self, needs: [Need], reader: Reader, site: Site) -> Bool {
 
 // Dates that hold every reading that could be in time.
 fn widest_dates(needs: [Need], site: Site) -> Dates {
-  claim result.from <= result.through
   claim result.valid_at(site) is some(valid)
     and valid.from <= site.period.from
     and every need in needs { site.period.until + need.scan.timing.target <= valid.until }

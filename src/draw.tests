@@ -3,9 +3,10 @@
 import format { Flat }
 import random { Rng }
 import time { Date, TimeOfDay }
+import ./calendar { Dates }
 import ./clock_model
 import ./plan_model { Approval, Duty, Group, Kind, Person, Site, Urgency }
-import ./rota { Dates, Pattern, Weekday }
+import ./rota { Pattern, Weekday }
 
 pub fn date_near(edit rng: Rng, date: Date, earliest: Int, latest: Int) -> Date {
   Date.from_day_number(date.day_number() + rng.between(earliest, latest))

@@ -5,9 +5,10 @@ import time { Date }
 import tzdata
 import unicode
 import zone { Zone }
+import ./calendar { Dates }
 import ./coverage
 import ./roster { Approval, Duty, Reader, Scan }
-import ./rota { Dates, Pattern }
+import ./rota { Pattern }
 import ./sites { Site }
 import ./spans { Instant, Span }
 import ./spelling
@@ -154,7 +155,7 @@ fn SiteEntry.site(self, dates: Dates, kinds: [ScanEntry]) -> Site {
   claim if succeeds { is_allowed_zone(@zone) }
 
   clock = clock_of(@name, @zone)
-  period = rota.whole_days(dates.from, dates.through, clock)
+  period = calendar.whole_days(dates, clock)
     else fail Invalid { message: "{@name}: its calendar skips the whole period" }
   for name in @scans else [] {
     if not kinds.any(kind => kind.name == name) { fail unknown(@name, "scan", name) }
@@ -238,8 +239,7 @@ fn ReaderEntry.dated_approvals(self, sites: [Site]) -> (List<Approval>, List<Tex
 
     site = sites.first_where(site => site.name == approval.site)
       else fail unknown(@name, "site", approval.site)
-    dates = approval.dates.value
-    if rota.whole_days(dates.from, dates.through, site.clock) is some(valid) {
+    if approval.dates.value.valid_at(site) is some(valid) {
       approvals.push(Approval { site: site.name, valid })
     } else {
       empty.push(site.name)

@@ -32,8 +32,8 @@ spec fn SiteEntry.describes(self, site: Site, period: Dates, kinds: [ScanEntry])
   site.name == @name
     and tzdata.load(@zone) is some(clock)
     and identical(site.clock, clock)
-    and site.period.from == rota.date_begins(period.from, clock)
-    and site.period.until == rota.date_ends(period.through, clock)
+    and site.period.from == calendar.date_begins(period.from, clock)
+    and site.period.until == calendar.date_ends(period.through, clock)
     and every scan: Scan {
       site.scans.has(scan) == any kind in kinds { @does(scan, kind) }
     }
@@ -42,8 +42,8 @@ spec fn SiteEntry.describes(self, site: Site, period: Dates, kinds: [ScanEntry])
 // An approval's dates are on the clock of the site that it names.
 spec fn ApprovalEntry.holds_at(self, instant: Int, sites: [Site]) -> Bool {
   sites.first_where(site => site.name == @site) is some(site)
-    and rota.date_begins(@dates.value.from, site.clock) <= instant
-    and instant < rota.date_ends(@dates.value.through, site.clock)
+    and calendar.date_begins(@dates.value.from, site.clock) <= instant
+    and instant < calendar.date_ends(@dates.value.through, site.clock)
 }
 
 spec fn is_approved(entries: [ApprovalEntry], site: Str, instant: Int, sites: [Site]) -> Bool {

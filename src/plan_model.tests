@@ -3,8 +3,9 @@
 import format { Flat }
 import json { Json }
 import time { Date }
+import ./calendar { Dates }
 import ./clock_model { clock, quarter }
-import ./rota { Dates, Pattern }
+import ./rota { Pattern }
 
 pub data Group {
   period: Dates,

@@ -2,21 +2,13 @@
 import json { Json }
 import time { Date, TimeOfDay }
 import zone { LocalTime, Zone }
+import ./calendar { Dates, is_among }
 import ./spans { Instant, Span }
 
 part proofs/rota
 
 pub type Weekday = mon | tue | wed | thu | fri | sat | sun
 pub type ClockTime = TimeOfDay where it.ms == 0, "can't have a fraction of a second"
-
-// Both are included.
-pub data Dates { from: Date, through: Date } where from <= through, "`through` is before `from`"
-
-pub spec fn is_among(ranges: [Dates], date: Date) -> Bool {
-  any range in ranges {
-    range.from.day_number() <= date.day_number() <= range.through.day_number()
-  }
-}
 
 // A shift that repeats. Its dates and weekdays are those on which it starts.
 pub data Pattern {
@@ -32,41 +24,6 @@ pub data Pattern {
     start < end or ends_days_later != 0, "`end` has to be after `start`"
 
 pub Pattern is Json
-
-// The first second of a date on this clock, and the first one after it.
-pub spec fn date_begins(date: Date, clock: Zone) -> Int { clock.start_of_day(date).seconds() }
-
-pub spec fn date_ends(date: Date, clock: Zone) -> Int {
-  if date.plus_days(1) is some(next) {
-    date_begins(next, clock)
-  } else {
-    date_begins(date, clock) + 86_400
-  }
-}
-
-// The time from the start of one date to the end of another. Returns none if there is none, as for
-// a date that the zone skipped.
-pub fn whole_days(from: Date, through: Date, clock: Zone) -> Span? {
-  claim match result {
-    some(days) => days.from == date_begins(from, clock) and days.until == date_ends(through, clock)
-    none => date_ends(through, clock) <= date_begins(from, clock)
-  }
-
-  // An approval never outlasts its last date, and never misses the start of its first.
-  claim if result is some(days) and 0 < from.year < 9998 and 0 < through.year < 9998 {
-    every at: Moment {
-      (if at.seconds() < days.until { not clock.to_local(at).date.is_after(through) })
-        and (if at.seconds() < days.from { clock.to_local(at).date.is_before(from) })
-    }
-  }
-
-  spans.between(clock.start_of_day(from).seconds(), end_of_day(through, clock))
-}
-
-fn end_of_day(date: Date, clock: Zone) -> Instant {
-  next = date.plus_days(1) else return (clock.start_of_day(date) + 24h).seconds()
-  clock.start_of_day(next).seconds()
-}
 
 const last_second = LocalTime {
   date: Date { year: 9999, month: 12, day: 31 },

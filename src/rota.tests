@@ -1,5 +1,6 @@
 import random
 import tzdata
+import ./calendar { whole_days }
 import ./clock_model { clock }
 import ./draw
 
@@ -27,7 +28,7 @@ fn worked(
   through: Str = "2027-12-31",
   leave: [Dates] = [],
 ) -> List<Text> {
-  wanted = whole_days(date(from), date(through), clock("UTC")) else panic("dates in order")
+  wanted = whole_days(dates_of(from, through), clock("UTC")) else panic("dates in order")
   pattern.shifts(leave, clock(place), wanted).map(shift => in_utc(shift))
 }
 
@@ -98,9 +99,9 @@ test "the last shift ends with the calendar" {
 }
 
 test "whole days run from one local midnight to another" {
-  day = whole_days(date("2027-03-14"), date("2027-03-14"), clock("America/New_York"))
+  day = whole_days(dates_of("2027-03-14", "2027-03-14"), clock("America/New_York"))
   expect day.map(span => in_utc(span)) == "03-14 05:00 to 03-15 04:00"
-  expect whole_days(date("2011-12-30"), date("2011-12-30"), clock("Pacific/Apia")) is none
+  expect whole_days(dates_of("2011-12-30", "2011-12-30"), clock("Pacific/Apia")) is none
 }
 
 test "a shift that starts and ends in the repeated hour is left out" {
@@ -266,7 +267,7 @@ fn expect_model_days(place: Zone, near: Date) {
   dates = List.filled_by(3, i => Date.from_day_number(near.day_number() - 1 + i))
   for at, from in dates {
     for through in dates[at..] {
-      expect whole_days(from, through, place)
+      expect whole_days(Dates { from, through }, place)
         == spans.between(clock_model.start_of(from, place), clock_model.end_of(through, place))
     }
   }
