@@ -7,10 +7,60 @@ import ./spans { Instant, Span }
 // Both are included.
 pub data Dates { from: Date, through: Date } where from <= through, "`through` is before `from`"
 
+pub fn one_day(date: Date) -> Dates { Dates { from: date, through: date } }
+
 pub spec fn is_among(ranges: [Dates], date: Date) -> Bool {
   any range in ranges {
     range.from.day_number() <= date.day_number() <= range.through.day_number()
   }
+}
+
+// Any dates, as ranges that are in order and don't overlap, so that they're quick to search.
+pub type DateSet { pub readonly ranges: List<Dates> }
+  claim are_in_order(@ranges)
+
+spec fn are_in_order(ranges: [Dates]) -> Bool {
+  every i in 0..ranges.size {
+    every j in 0..i { ranges[j].through.day_number() < ranges[i].from.day_number() }
+  }
+}
+
+pub fn DateSet.new(ranges: [Dates]) -> DateSet {
+  claim every date: Date { is_among(result.ranges, date) == is_among(ranges, date) }
+
+  ordered = ranges.sorted_by(dates => dates.from.day_number())
+  var joined = List<Dates>()
+  for at, dates in ordered {
+    invariant every date: Date { is_among(joined, date) == is_among(ordered[..at], date) }
+    invariant are_in_order(joined)
+    invariant if joined.last() is some(last) {
+      at > 0 and last.from.day_number() <= ordered[at - 1].from.day_number()
+    }
+
+    if joined.last() is some(last) and dates.from <= last.through {
+      if last.through < dates.through {
+        joined[joined.size - 1] = Dates { from: last.from, through: dates.through }
+      }
+    } else {
+      joined.push(dates)
+    }
+  }
+
+  DateSet { ranges: joined }
+}
+
+pub fn DateSet.has_any(self, dates: Dates) -> Bool {
+  claim result
+    == any range in @ranges { range.from <= dates.through and dates.from <= range.through }
+
+  passed = @ranges.partition_point(range => range.through < dates.from)
+  @ranges.get(passed) is some(next) and next.from <= dates.through
+}
+
+pub fn DateSet.has(self, date: Date) -> Bool {
+  claim result == is_among(@ranges, date)
+
+  @has_any(one_day(date))
 }
 
 // The first second of a date on this clock, and the first one after it.

@@ -5,7 +5,7 @@ import time { Date }
 import tzdata
 import unicode
 import zone { Zone }
-import ./calendar { Dates }
+import ./calendar { DateSet, Dates }
 import ./coverage
 import ./roster { Approval, Duty, Reader, Scan }
 import ./rota { Pattern }
@@ -276,23 +276,28 @@ fn ReaderEntry.patterns(self) -> List<Pattern> {
   @shifts.map(shift => shift.pattern.value) + @backup.map(backup => backup.duty.value.pattern.value)
 }
 
+// The dates in `from` to `through` of any of the reader's patterns.
+fn ReaderEntry.dates_in_range(self) -> DateSet {
+  claim every date: Date {
+    calendar.is_among(result.ranges, date) == @has_in_range(date)
+  }
+
+  DateSet(@patterns().map(pattern => pattern.dates()))
+}
+
 // A date needn't cancel anything, so that one list of dates can go on all of a reader's patterns.
 fn ReaderEntry.check_except_dates(self) {
   claim succeeds == @excepts_in_range()
 
   patterns = @patterns()
-  ranges = spans.union(patterns.map(pattern => pattern.range_in_utc()))
-  prove every date: Date {
-    spans.is_in_any(ranges, date.start_of_day().seconds()) == @has_in_range(date)
-  }
-
+  in_range = @dates_in_range()
   for at, pattern in patterns {
     invariant every done in patterns[..at] {
       every date in done.except { @has_in_range(date) }
     }
 
     for date in pattern.except {
-      if not spans.any_has(ranges, date.start_of_day().seconds()) {
+      if not in_range.has(date) {
         fail @bad_except(date, "is outside `from` to `through` of all their patterns")
       }
     }
@@ -303,9 +308,9 @@ fn ReaderEntry.check_except_dates(self) {
 fn ReaderEntry.check_leave_dates(self) {
   claim succeeds == @leave_in_range()
 
-  patterns = @patterns()
+  in_range = @dates_in_range()
   for dates in @leave {
-    if not patterns.any(pattern => pattern.overlaps(dates)) {
+    if not in_range.has_any(dates) {
       fail @bad_leave(dates.from, "is outside `from` to `through` of all their patterns")
     }
   }

@@ -25,6 +25,8 @@ pub data Pattern {
 
 pub Pattern is Json
 
+pub fn Pattern.dates(self) -> Dates { Dates { from: @from, through: @through } }
+
 const last_second = LocalTime {
   date: Date { year: 9999, month: 12, day: 31 },
   time: TimeOfDay { hour: 23, minute: 59, second: 59, ms: 0 },
@@ -171,19 +173,6 @@ pub spec fn is_cut(shift: Span, whole: Span, wanted: Span) -> Bool {
   shift.from == whole.from
     and shift.until == min(whole.until, wanted.until)
     and wanted.from < shift.until
-}
-
-// Whether any of the dates is in `from` to `through`.
-pub fn Pattern.overlaps(self, dates: Dates) -> Bool {
-  @from <= dates.through and dates.from <= @through
-}
-
-// The dates from `from` to `through`, as whole days in UTC, where no date is skipped.
-pub fn Pattern.range_in_utc(self) -> Span {
-  Span {
-    from: @from.start_of_day().seconds(),
-    until: @through.start_of_day().seconds() + spans.day,
-  }
 }
 
 fn Pattern.nights(self) -> Int {

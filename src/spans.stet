@@ -48,13 +48,6 @@ pub spec fn are_within(spans: [Span], period: Span) -> Bool {
   }
 }
 
-pub fn any_has(spans: [Span], time: Instant) -> Bool {
-  proved require are_in_order(spans)
-  claim result == is_in_any(spans, time)
-
-  spans.get(spans.partition_point(span => span.until <= time)) is some(next) and next.has(time)
-}
-
 // Joins the spans that touch or overlap, and returns them all in order.
 pub fn union(spans: [Span]) -> List<Span> {
   claim every time: Int { is_in_any(result, time) == is_in_any(spans, time) }
