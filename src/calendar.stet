@@ -16,8 +16,10 @@ pub spec fn is_among(ranges: [Dates], date: Date) -> Bool {
 }
 
 // Any dates, as ranges that are in order and don't overlap, so that they're quick to search.
-pub type DateSet { pub readonly ranges: List<Dates> }
+// `given` has the ranges that it was made from, for claims to go by.
+pub type DateSet { pub readonly ranges: List<Dates>, pub readonly given: ProofOnly<List<Dates>> }
   claim are_in_order(@ranges)
+  claim every date: Date { is_among(@ranges, date) == is_among(@given, date) }
 
 spec fn are_in_order(ranges: [Dates]) -> Bool {
   every i in 0..ranges.size {
@@ -26,7 +28,7 @@ spec fn are_in_order(ranges: [Dates]) -> Bool {
 }
 
 pub fn DateSet.new(ranges: [Dates]) -> DateSet {
-  claim every date: Date { is_among(result.ranges, date) == is_among(ranges, date) }
+  claim result.given == ranges
 
   ordered = ranges.sorted_by(dates => dates.from.day_number())
   var joined = List<Dates>()
@@ -46,19 +48,30 @@ pub fn DateSet.new(ranges: [Dates]) -> DateSet {
     }
   }
 
-  DateSet { ranges: joined }
+  DateSet { ranges: joined, given: proof_only(ranges) }
+}
+
+// The ranges that have any of these dates.
+pub fn DateSet.ranges_with(self, dates: Dates) -> [Dates] {
+  claim every range: Dates {
+    result.has(range)
+      == (@ranges.has(range) and range.from <= dates.through and dates.from <= range.through)
+  }
+
+  rest = @ranges[@ranges.partition_point(range => range.through < dates.from)..]
+  rest[..rest.partition_point(range => range.from <= dates.through)]
 }
 
 pub fn DateSet.has_any(self, dates: Dates) -> Bool {
-  claim result
-    == any range in @ranges { range.from <= dates.through and dates.from <= range.through }
+  claim result == any date: Date {
+    dates.from <= date <= dates.through and is_among(@given, date)
+  }
 
-  passed = @ranges.partition_point(range => range.through < dates.from)
-  @ranges.get(passed) is some(next) and next.from <= dates.through
+  not @ranges_with(dates).is_empty()
 }
 
 pub fn DateSet.has(self, date: Date) -> Bool {
-  claim result == is_among(@ranges, date)
+  claim result == is_among(@given, date)
 
   @has_any(one_day(date))
 }

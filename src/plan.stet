@@ -8,7 +8,7 @@ import zone { Zone }
 import ./calendar { DateSet, Dates }
 import ./coverage
 import ./roster { Approval, Duty, Reader, Scan }
-import ./rota { Pattern }
+import ./rota { Pattern, Rota }
 import ./sites { Site }
 import ./spans { Instant, Span }
 import ./spelling
@@ -220,12 +220,13 @@ fn PlanFile.reader(self, entry: ReaderEntry, sites: [Site], wanted: Span) -> Rea
   (approvals, empty_approvals) = entry.dated_approvals(sites)
   for shift in entry.shifts { @check_limits(entry.name, shift) }
   for backup in entry.backup { @check_limits(entry.name, backup.duty.value) }
-  entry.check_except_dates()
-  entry.check_leave_dates()
-  entry.check_long_shifts()
-  entry.check_overlaps()
+  schedules = entry.schedules()
+  entry.check_except_dates(schedules)
+  entry.check_leave_dates(schedules)
+  entry.check_long_shifts(schedules)
+  entry.check_overlaps(schedules)
 
-  duties = entry.duties(clock, wanted)
+  duties = schedules.map(schedule => schedule.duty(clock, wanted))
   Reader { name: entry.name, specialties: entry.specialties, approvals, duties, empty_approvals }
 }
 
@@ -249,11 +250,40 @@ fn ReaderEntry.dated_approvals(self, sites: [Site]) -> (List<Approval>, List<Tex
   (approvals, empty)
 }
 
-fn ReaderEntry.duties(self, clock: Zone, wanted: Span) -> List<Duty> {
-  @shifts.map(shift => shift.duty(:shift, @leave, clock, wanted)) + @backup.map(backup => {
-    role = Role.backup(seconds(backup.call_out_minutes))
-    backup.duty.value.duty(role, @leave, clock, wanted)
+// An entry under `shifts` or `backup`, with its reader's leave.
+data Schedule { role: Role, entry: read DutyEntry, rota: Rota }
+
+fn Schedule.new(role: Role, entry: DutyEntry, leave: DateSet) -> Schedule {
+  from entry
+
+  Schedule { role, entry, rota: Rota(entry.pattern.value, leave) }
+}
+
+fn ReaderEntry.schedules(self) -> List<Schedule> {
+  claim @has_just(result)
+
+  leave = DateSet(@leave)
+  @shifts.map(shift => Schedule(:shift, shift, leave)) + @backup.map(backup => {
+    Schedule(:backup(seconds(backup.call_out_minutes)), backup.duty.value, leave)
   })
+}
+
+fn Schedule.duty(self, clock: Zone, wanted: Span) -> Duty {
+  proved require identical(@rota.pattern, @entry.pattern.value)
+  claim every scan: Scan {
+    every arrival: Instant {
+      every start: Int {
+        if wanted.from <= arrival {
+          result.fits(scan, arrival, start)
+            == (@entry.fits(@role, @rota.leave, clock, scan, arrival, start)
+              and start + scan.timing.reading <= wanted.until)
+        }
+      }
+    }
+  }
+
+  shifts = @rota.shifts(clock, wanted)
+  Duty { role: @role, shifts, sites: @entry.sites, urgencies: @entry.urgencies }
 }
 
 fn PlanFile.check_limits(self, reader: Str, duty: DutyEntry) {
@@ -268,35 +298,26 @@ fn PlanFile.check_limits(self, reader: Str, duty: DutyEntry) {
   }
 }
 
-fn ReaderEntry.patterns(self) -> List<Pattern> {
-  claim every pattern: Pattern {
-    @has_pattern(pattern) == any listed in result { identical(listed, pattern) }
-  }
-
-  @shifts.map(shift => shift.pattern.value) + @backup.map(backup => backup.duty.value.pattern.value)
-}
-
 // The dates in `from` to `through` of any of the reader's patterns.
-fn ReaderEntry.dates_in_range(self) -> DateSet {
-  claim every date: Date {
-    calendar.is_among(result.ranges, date) == @has_in_range(date)
-  }
+fn ReaderEntry.dates_in_range(self, schedules: [Schedule]) -> DateSet {
+  proved require @has_just(schedules)
+  claim every date: Date { calendar.is_among(result.given, date) == @has_in_range(date) }
 
-  DateSet(@patterns().map(pattern => pattern.dates()))
+  DateSet(schedules.map(schedule => schedule.rota.pattern.dates()))
 }
 
 // A date needn't cancel anything, so that one list of dates can go on all of a reader's patterns.
-fn ReaderEntry.check_except_dates(self) {
+fn ReaderEntry.check_except_dates(self, schedules: [Schedule]) {
+  proved require @has_just(schedules)
   claim succeeds == @excepts_in_range()
 
-  patterns = @patterns()
-  in_range = @dates_in_range()
-  for at, pattern in patterns {
-    invariant every done in patterns[..at] {
-      every date in done.except { @has_in_range(date) }
+  in_range = @dates_in_range(schedules)
+  for at, schedule in schedules {
+    invariant every done in schedules[..at] {
+      every date in done.rota.pattern.except { @has_in_range(date) }
     }
 
-    for date in pattern.except {
+    for date in schedule.rota.pattern.except {
       if not in_range.has(date) {
         fail @bad_except(date, "is outside `from` to `through` of all their patterns")
       }
@@ -305,10 +326,11 @@ fn ReaderEntry.check_except_dates(self) {
 }
 
 // Leave may run beyond the patterns, but if it misses them all, its year is probably wrong.
-fn ReaderEntry.check_leave_dates(self) {
+fn ReaderEntry.check_leave_dates(self, schedules: [Schedule]) {
+  proved require @has_just(schedules)
   claim succeeds == @leave_in_range()
 
-  in_range = @dates_in_range()
+  in_range = @dates_in_range(schedules)
   for dates in @leave {
     if not in_range.has_any(dates) {
       fail @bad_leave(dates.from, "is outside `from` to `through` of all their patterns")
@@ -316,13 +338,14 @@ fn ReaderEntry.check_leave_dates(self) {
   }
 }
 
-fn ReaderEntry.check_long_shifts(self) {
+fn ReaderEntry.check_long_shifts(self, schedules: [Schedule]) {
+  proved require @has_just(schedules)
   claim succeeds == @keeps_days_off()
 
-  for pattern in @patterns() {
-    found = pattern.worked_day_off(@leave) else continue
+  for schedule in schedules {
+    found = schedule.rota.worked_day_off() else continue
     which = "This one starts on {found.shift_start}"
-    if pattern.except.has(found.date) {
+    if schedule.rota.pattern.except.has(found.date) {
       rule = "`except` cancels only a shift that starts on that date"
       fail @bad_except(found.date, "is in the middle of a shift, but {rule}. {which}")
     }
@@ -333,11 +356,12 @@ fn ReaderEntry.check_long_shifts(self) {
 }
 
 // One long shift that's entered with its first and last dates would start again on each of them.
-fn ReaderEntry.check_overlaps(self) {
+fn ReaderEntry.check_overlaps(self, schedules: [Schedule]) {
+  proved require @has_just(schedules)
   claim succeeds == @keeps_shifts_apart()
 
-  for pattern in @patterns() {
-    found = pattern.first_overlap(@leave) else continue
+  for schedule in schedules {
+    found = schedule.rota.first_overlap() else continue
     shifts = "one pattern's shifts that start on {found.earlier} and {found.later}"
     rule = "`from` and `through` are dates on which shifts start"
     fail Invalid { message: "{@name}: {shifts} overlap. {rule}" }
@@ -350,21 +374,4 @@ fn ReaderEntry.bad_except(self, date: Date, reason: Str) -> Invalid {
 
 fn ReaderEntry.bad_leave(self, from: Date, reason: Str) -> Invalid {
   Invalid { message: "{@name}: the `leave` from {from} {reason}" }
-}
-
-fn DutyEntry.duty(self, role: Role, leave: [Dates], clock: Zone, wanted: Span) -> Duty {
-  claim every scan: Scan {
-    every arrival: Instant {
-      every start: Int {
-        if wanted.from <= arrival {
-          result.fits(scan, arrival, start)
-            == (@fits(role, leave, clock, scan, arrival, start)
-              and start + scan.timing.reading <= wanted.until)
-        }
-      }
-    }
-  }
-
-  shifts = @pattern.value.shifts(leave, clock, wanted)
-  Duty { role, shifts, sites: @sites, urgencies: @urgencies }
 }

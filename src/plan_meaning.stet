@@ -83,6 +83,13 @@ spec fn ReaderEntry.has_pattern(self, pattern: Pattern) -> Bool {
     or any backup in @backup { identical(backup.duty.value.pattern.value, pattern) }
 }
 
+// Whether these have all of the reader's patterns and no others, each with the reader's leave.
+spec fn ReaderEntry.has_just(self, schedules: [Schedule]) -> Bool {
+  (every schedule in schedules { schedule.rota.leave == @leave }) and every pattern: Pattern {
+    @has_pattern(pattern) == any schedule in schedules { identical(schedule.rota.pattern, pattern) }
+  }
+}
+
 spec fn ReaderEntry.has_in_range(self, date: Date) -> Bool {
   any pattern: Pattern {
     @has_pattern(pattern)

@@ -3,7 +3,7 @@
 import json { Json }
 import time { Date, TimeOfDay }
 import zone { LocalTime, Zone }
-import ./calendar { Dates, is_among }
+import ./calendar { DateSet, Dates, is_among }
 import ./spans { Instant, Span }
 
 part rota_meaning, rota_slips, proofs/rota
@@ -28,6 +28,44 @@ pub Pattern is Json
 
 pub fn Pattern.dates(self) -> Dates { Dates { from: @from, through: @through } }
 
+fn Pattern.nights(self) -> Int {
+  @ends_days_later else if @start < @end { 0 } else { 1 }
+}
+
+fn Pattern.has_weekday_of(self, date: Date) -> Bool {
+  @days?.has(Weekday.all[date.weekday() - 1]) else true
+}
+
+// The dates on which any of its shifts could be under way.
+fn Pattern.extent(self) -> Dates {
+  Dates { from: @from, through: @through.plus_days(@nights()) else last_second.date }
+}
+
+// A pattern as one reader works it. `time_off` has both its `except` dates and that reader's leave.
+pub type Rota {
+  pub readonly pattern: read Pattern,
+  time_off: DateSet,
+  pub readonly leave: ProofOnly<List<Dates>>,  // Claims go by the leave as it was written.
+}
+  claim every date: Date {
+    if @pattern.from.day_number()
+        <= date.day_number()
+        <= @pattern.through.day_number() + @pattern.days_later() {
+      is_among(@time_off.ranges, date) == @pattern.excepts(@leave, date)
+    }
+  }
+
+pub fn Rota.new(pattern: Pattern, leave: DateSet) -> Rota {
+  from pattern
+  claim identical(result.pattern, pattern) and result.leave == leave.given
+
+  // A plan may give every shift its own pattern, and those needn't each sort all the time off.
+  extent = pattern.extent()
+  excepted = pattern.except.filter(date => extent.from <= date <= extent.through)
+  time_off = DateSet(leave.ranges_with(extent) + excepted.map(date => calendar.one_day(date)))
+  Rota { pattern, time_off, leave: leave.given }
+}
+
 const last_second = LocalTime {
   date: Date { year: 9999, month: 12, day: 31 },
   time: TimeOfDay { hour: 23, minute: 59, second: 59, ms: 0 },
@@ -37,34 +75,35 @@ const last_second = LocalTime {
 pub const max_offset_days = 8
 
 // Lists the shifts that overlap `wanted`, and cuts them off at its end.
-pub fn Pattern.shifts(self, leave: [Dates], clock: Zone, wanted: Span) -> List<Span> {
+pub fn Rota.shifts(self, clock: Zone, wanted: Span) -> List<Span> {
   // No shift is made up, and none is lost.
   claim every shift in result {
     any date: Date {
       any whole: Span {
-        @has_shift(leave, date, whole, clock) and is_cut(shift, whole, wanted)
+        @pattern.has_shift(@leave, date, whole, clock) and is_cut(shift, whole, wanted)
       }
     }
   }
 
   claim every date: Date {
     every whole: Span {
-      if @has_shift(leave, date, whole, clock) and whole.overlaps(wanted) {
+      if @pattern.has_shift(@leave, date, whole, clock) and whole.overlaps(wanted) {
         any shift in result { is_cut(shift, whole, wanted) }
       }
     }
   }
 
-  first = max(@from.day_number(), utc_day(wanted.from) - @nights() - max_offset_days)
-  last = min(@through.day_number(), utc_day(wanted.until) + max_offset_days)
+  first =
+    max(@pattern.from.day_number(), utc_day(wanted.from) - @pattern.nights() - max_offset_days)
+  last = min(@pattern.through.day_number(), utc_day(wanted.until) + max_offset_days)
   prove every date: Date {
     every whole: Span {
-      if @has_shift(leave, date, whole, clock) and whole.overlaps(wanted) {
+      if @pattern.has_shift(@leave, date, whole, clock) and whole.overlaps(wanted) {
         first <= date.day_number() <= last
       }
     }
   } by {
-    shift_is_near_its_date(self, leave, date, whole, clock)
+    shift_is_near_its_date(@pattern, @leave, date, whole, clock)
   }
 
   var shifts = List<Span>()
@@ -72,14 +111,14 @@ pub fn Pattern.shifts(self, leave: [Dates], clock: Zone, wanted: Span) -> List<S
     invariant every date: Date {
       every whole: Span {
         if first <= date.day_number() < day
-            and @has_shift(leave, date, whole, clock)
+            and @pattern.has_shift(@leave, date, whole, clock)
             and whole.overlaps(wanted) {
           any shift in shifts { is_cut(shift, whole, wanted) }
         }
       }
     }
 
-    whole = @shift_on(leave, Date.from_day_number(day), clock) else continue
+    whole = @shift_on(Date.from_day_number(day), clock) else continue
     if whole.overlaps(wanted) {
       shifts.push(Span { from: whole.from, until: min(whole.until, wanted.until) })
     }
@@ -88,38 +127,20 @@ pub fn Pattern.shifts(self, leave: [Dates], clock: Zone, wanted: Span) -> List<S
   shifts
 }
 
-fn Pattern.nights(self) -> Int {
-  @ends_days_later else if @start < @end { 0 } else { 1 }
-}
+fn Rota.shift_on(self, date: Date, clock: Zone) -> Span? {
+  proved require @pattern.from.day_number() <= date.day_number() <= @pattern.through.day_number()
+  claim every shift: Span {
+    @pattern.has_shift(@leave, date, shift, clock) == (result == shift)
+  }
 
-fn Pattern.shift_on(self, leave: [Dates], date: Date, clock: Zone) -> Span? {
-  proved require @from.day_number() <= date.day_number() <= @through.day_number()
-  claim every shift: Span { @has_shift(leave, date, shift, clock) == (result == shift) }
-
-  if not @has_weekday_of(date) or @except.has(date) { return none }
-  if leave.any(dates => dates.from <= date <= dates.through) { return none }
-  from = instants_of(LocalTime { date, time: @start }, clock).latest
-  until = match date.plus_days(@nights()) {
-    some(end_date) => instants_of(LocalTime { date: end_date, time: @end }, clock).earliest
+  if not @pattern.has_weekday_of(date) or @time_off.has(date) { return none }
+  from = instants_of(LocalTime { date, time: @pattern.start }, clock).latest
+  until = match date.plus_days(@pattern.nights()) {
+    some(end_date) => instants_of(LocalTime { date: end_date, time: @pattern.end }, clock).earliest
     none => instants_of(last_second, clock).earliest + 1
   }
 
   spans.between(from, until)
-}
-
-fn Pattern.has_weekday_of(self, date: Date) -> Bool {
-  @days?.has(Weekday.all[date.weekday() - 1]) else true
-}
-
-// The dates in `except` and the leave, in order of their beginnings.
-fn Pattern.time_off(self, leave: [Dates]) -> List<Dates> {
-  claim every date: Date { is_among(result, date) == @excepts(leave, date) }
-  claim every i in 0..result.size {
-    every j in 0..i { result[j].from.day_number() <= result[i].from.day_number() }
-  }
-
-  single_days = @except.map(date => Dates { from: date, through: date })
-  (single_days + leave).sorted_by(dates => dates.from.day_number())
 }
 
 fn utc_day(instant: Instant) -> Int { instant.floor_div(spans.day) }

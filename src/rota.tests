@@ -29,7 +29,7 @@ fn worked(
   leave: [Dates] = [],
 ) -> List<Text> {
   wanted = whole_days(dates_of(from, through), clock("UTC")) else panic("dates in order")
-  pattern.shifts(leave, clock(place), wanted).map(shift => in_utc(shift))
+  Rota(pattern, DateSet(leave)).shifts(clock(place), wanted).map(shift => in_utc(shift))
 }
 
 test "weekdays and exceptions go by the local date on which a shift starts" {
@@ -119,7 +119,7 @@ test "a day off is found in the middle of a shift just when the model finds one,
         if ((chosen >> at) & 1) == 1 { pattern.except += [day_off, day_off] }
       }
 
-      expect pattern.worked_day_off([]).map(found => found.date)
+      expect Rota(pattern, DateSet([])).worked_day_off().map(found => found.date)
         == pattern.except.filter(day_off => clock_model.is_mid_shift(day_off, pattern)).min()
     }
   }
@@ -139,7 +139,7 @@ test "leave is found in the middle of a shift just when the model finds it, in a
   for one in ranges {
     for another in ranges {
       typed_out = clock_model.with_leave(pattern, [one, another])
-      expect pattern.worked_day_off([one, another]).map(found => found.date)
+      expect Rota(pattern, DateSet([one, another])).worked_day_off().map(found => found.date)
         == typed_out.except.filter(day_off => clock_model.is_mid_shift(day_off, typed_out)).min()
     }
   }
@@ -152,7 +152,7 @@ test "a day off is found in a shift that outlasts the calendar" {
     ends_days_later: 4_294_967_295,
   }
 
-  expect endless.worked_day_off([])
+  expect Rota(endless, DateSet([])).worked_day_off()
     == WorkedDayOff { date: date("9999-12-31"), shift_start: endless.from }
 }
 
@@ -183,7 +183,7 @@ test "the first overlap is the model's, for any days off in a small world" {
 }
 
 fn expect_model_overlap(pattern: Pattern, leave: [Dates]) {
-  expect pattern.first_overlap(leave).map(found => (found.earlier, found.later))
+  expect Rota(pattern, DateSet(leave)).first_overlap().map(found => (found.earlier, found.later))
     == clock_model.overlaps(clock_model.with_leave(pattern, leave)).first()
 }
 
@@ -193,9 +193,9 @@ test "an overlap is found across leave that takes all the rest of the calendar" 
     ends_days_later: 4_294_967_295,
   }
 
-  expect endless.first_overlap([dates_of("0000-01-02", "9999-12-30")])
+  expect Rota(endless, DateSet([dates_of("0000-01-02", "9999-12-30")])).first_overlap()
     == Overlap { earlier: endless.from, later: endless.through }
-  expect endless.first_overlap([dates_of("0000-01-01", "9999-12-30")]) is none
+  expect Rota(endless, DateSet([dates_of("0000-01-01", "9999-12-30")])).first_overlap() is none
 }
 
 // Nuuk's clocks go from 23:00 on 27 March to 00:00 on the 28th, which is 01:00 in UTC.
@@ -205,7 +205,7 @@ test "a shift's ending date is the one in the plan, even if the clocks skip its 
     except: [date("2027-03-27")],
   }
 
-  expect pattern.worked_day_off([]) is none
+  expect Rota(pattern, DateSet([])).worked_day_off() is none
   expect worked(pattern, "America/Nuuk") == ["03-27 01:30 to 03-28 01:00"]
 }
 
@@ -256,7 +256,7 @@ fn expect_model_shifts(edit rng: random.Rng, place: Zone, near: Date) {
   for _ in 0..5 {
     ends = rng.sample(edges, 2).sorted()
     wanted = spans.between(ends[0], ends[1]) else continue
-    expect pattern.shifts(leave, place, wanted)
+    expect Rota(pattern, DateSet(leave)).shifts(place, wanted)
       == all
         .filter(shift => shift.from < wanted.until and wanted.from < shift.until)
         .map(shift => Span { ..shift, until: min(shift.until, wanted.until) })

@@ -4,51 +4,50 @@ part of rota
 
 pub data WorkedDayOff { date: Date, shift_start: Date }
 
-// Finds the first date, in `except` or the leave, that's in the middle of a shift that isn't
-// cancelled.
-pub fn Pattern.worked_day_off(self, leave: [Dates]) -> WorkedDayOff? {
+// Finds the first day off that's in the middle of a shift that isn't cancelled.
+pub fn Rota.worked_day_off(self) -> WorkedDayOff? {
   claim match result {
-    some(found) =>
-      @excepts(leave, found.date) and @runs_through(leave, found.shift_start, found.date)
-    none => @keeps_days_off(leave)
+    some(found) => @pattern.excepts(@leave, found.date)
+      and @pattern.runs_through(@leave, found.shift_start, found.date)
+    none => @pattern.keeps_days_off(@leave)
   }
 
-  if @nights() < 2 { return none }
+  if @pattern.nights() < 2 { return none }
 
   // With any weekday at all, each search below ends within a week, however long the shifts are.
-  if @days is some(days) and days.is_empty() { return none }
+  if @pattern.days is some(days) and days.is_empty() { return none }
 
   // A shift that runs through any day off runs through the first one after its start. So only the
   // dates since the previous day off need trying, and none of those is cancelled.
-  time_off = @time_off(leave)
-  var untried: Int = @from.day_number()
+  time_off = @time_off.ranges
+  var untried: Int = @pattern.from.day_number()
   for at, dates in time_off {
-    invariant @from.day_number() <= untried
+    invariant @pattern.from.day_number() <= untried
     invariant every done in time_off[..at] { done.through.day_number() < untried }
     invariant every day_off: Date {
       every start: Date {
-        if @excepts(leave, day_off) and start.day_number() < untried {
-          not @runs_through(leave, start, day_off)
+        if @pattern.excepts(@leave, day_off) and start.day_number() < untried {
+          not @pattern.runs_through(@leave, start, day_off)
         }
       }
     }
 
     date = dates.from
     prove every day_off: Date {
-      if @excepts(leave, day_off) {
+      if @pattern.excepts(@leave, day_off) {
         day_off.day_number() < untried or date.day_number() <= day_off.day_number()
       }
     }
 
-    first = max(untried, date.day_number() - @nights() + 1)
-    last = min(@through.day_number(), date.day_number() - 1)
+    first = max(untried, date.day_number() - @pattern.nights() + 1)
+    last = min(@pattern.through.day_number(), date.day_number() - 1)
     for day in first..last + 1 {
       invariant every start: Date {
-        if first <= start.day_number() < day { not @has_start(leave, start) }
+        if first <= start.day_number() < day { not @pattern.has_start(@leave, start) }
       }
 
       shift_start = Date.from_day_number(day)
-      if @has_weekday_of(shift_start) { return WorkedDayOff { date, shift_start } }
+      if @pattern.has_weekday_of(shift_start) { return WorkedDayOff { date, shift_start } }
     }
 
     untried = max(untried, dates.through.day_number() + 1)
@@ -61,37 +60,40 @@ pub fn Pattern.worked_day_off(self, leave: [Dates]) -> WorkedDayOff? {
 pub data Overlap { earlier: Date, later: Date }
 
 // Finds the first shift that starts before the previous one ends.
-pub fn Pattern.first_overlap(self, leave: [Dates]) -> Overlap? {
+pub fn Rota.first_overlap(self) -> Overlap? {
   claim match result {
-    some(found) => @shifts_overlap(leave, found.earlier, found.later)
-    none => @keeps_shifts_apart(leave)
+    some(found) => @pattern.shifts_overlap(@leave, found.earlier, found.later)
+    none => @pattern.keeps_shifts_apart(@leave)
   }
 
-  // A plan may give every shift its own pattern, and those needn't each sort the leave.
-  if @from == @through { return none }
+  // A plan may give every shift its own pattern, and one shift can't overlap itself.
+  if @pattern.from == @pattern.through { return none }
 
   // Two shifts overlap if they start no more than this many days apart.
-  reach = if @start < @end { @nights() } else { @nights() - 1 }
-  if not @has_weekdays_within(reach) { return none }
+  reach = if @pattern.start < @pattern.end { @pattern.nights() } else { @pattern.nights() - 1 }
+  if not @pattern.has_weekdays_within(reach) { return none }
 
   // Now any fortnight without time off has an overlap. Time off is passed in one step, so the
   // search is short, however long the pattern runs.
-  time_off = @time_off(leave)
-  var day: Int = @from.day_number(), passed = 0
+  time_off = @time_off.ranges
+  var day: Int = @pattern.from.day_number(), passed = 0
   var previous: Date? = none
-  while day <= @through.day_number() {
-    invariant @from.day_number() <= day and 0 <= passed <= time_off.size
+  while day <= @pattern.through.day_number() {
+    invariant @pattern.from.day_number() <= day and 0 <= passed <= time_off.size
     invariant every dates in time_off[..passed] { dates.through.day_number() < day }
-    invariant if previous is some(last) { @has_start(leave, last) and last.day_number() < day }
+    invariant if previous is some(last) {
+      @pattern.has_start(@leave, last) and last.day_number() < day
+    }
+
     invariant every start: Date {
-      if @has_start(leave, start) and start.day_number() < day {
+      if @pattern.has_start(@leave, start) and start.day_number() < day {
         previous is some(last) and start.day_number() <= last.day_number()
       }
     }
 
     invariant every one: Date {
       every other: Date {
-        if other.day_number() < day { not @shifts_overlap(leave, one, other) }
+        if other.day_number() < day { not @pattern.shifts_overlap(@leave, one, other) }
       }
     }
 
@@ -103,7 +105,7 @@ pub fn Pattern.first_overlap(self, leave: [Dates]) -> Overlap? {
 
     date = Date.from_day_number(day)
     prove not is_among(time_off, date)
-    if @has_weekday_of(date) {
+    if @pattern.has_weekday_of(date) {
       if previous is some(earlier) and day - earlier.day_number() <= reach {
         return Overlap { earlier, later: date }
       }
