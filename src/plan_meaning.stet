@@ -1,4 +1,5 @@
-// What a plan file means, in README.md's terms. The claims in plan.stet tie a Plan to this.
+// What a plan file means, in README.md's terms. The claims in plan.stet and its parts tie a Plan to
+// this.
 part of plan
 
 spec fn are_distinct(names: [Text]) -> Bool {
@@ -96,6 +97,10 @@ spec fn ReaderEntry.has_in_range(self, date: Date) -> Bool {
       and not date.is_before(pattern.from)
       and not date.is_after(pattern.through)
   }
+}
+
+spec fn ReaderEntry.ranges_over(self, dates: DateSet) -> Bool {
+  every date: Date { calendar.is_among(dates.given, date) == @has_in_range(date) }
 }
 
 // Each `except` date lies in the range of one of the reader's patterns, which needn't be its own.
