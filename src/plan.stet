@@ -133,30 +133,38 @@ fn PlanFile.reader(self, entry: ReaderEntry, sites: [Site], wanted: Span) -> Rea
   claim if succeeds { entry.keeps_shifts_apart() }
 
   clock = clock_of(entry.name, entry.zone)
-  (approvals, empty_approvals) = entry.dated_approvals(sites)
+  approvals = entry.dated_approvals(sites)
   schedules = entry.schedules()
   @check_schedules(entry, schedules)
   duties = schedules.map(schedule => schedule.duty(clock, wanted))
-  Reader { name: entry.name, specialties: entry.specialties, approvals, duties, empty_approvals }
+  Reader {
+    name: entry.name,
+    specialties: entry.specialties,
+    approvals: approvals.valid,
+    duties,
+    empty_approvals: approvals.skipped_at,
+  }
 }
 
-// Also returns the sites of any approvals that hold at no time.
-fn ReaderEntry.dated_approvals(self, sites: [Site]) -> (List<Approval>, List<Text>) {
-  claim if succeeds { approve_alike(@approvals, result.0, sites) }
+// `skipped_at` has the site of each approval that holds at no time (see `Reader.empty_approvals`).
+data DatedApprovals { valid: List<Approval> = [], skipped_at: List<Text> = [] }
 
-  var approvals = List<Approval>(), empty = List<Text>()
+fn ReaderEntry.dated_approvals(self, sites: [Site]) -> DatedApprovals {
+  claim if succeeds { approve_alike(@approvals, result.valid, sites) }
+
+  var dated = DatedApprovals {}
   for at, approval in @approvals {
-    invariant approve_alike(@approvals[..at], approvals, sites)
+    invariant approve_alike(@approvals[..at], dated.valid, sites)
 
     site = site_named(@name, approval.site, sites)
     if approval.dates.value.valid_at(site) is some(valid) {
-      approvals.push(Approval { site: site.name, valid })
+      dated.valid.push(Approval { site: site.name, valid })
     } else {
-      empty.push(site.name)
+      dated.skipped_at.push(site.name)
     }
   }
 
-  (approvals, empty)
+  dated
 }
 
 // An entry under `shifts` or `backup`, with its reader's leave.

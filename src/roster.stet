@@ -20,7 +20,11 @@ pub data Reader {
   specialties: List<Text>,
   approvals: List<Approval>,
   duties: List<Duty>,
-  empty_approvals: List<Text> = [],  // The sites of any approvals whose only date was skipped.
+
+  // The sites of any approvals that hold at no time, and so have no Span. That happens when the
+  // site's zone skips an approval's only date, as Samoa's skipped 30 December 2011. Such an
+  // approval allows no reading, but it still makes the reader's row `extend` and not `new`.
+  empty_approvals: List<Text> = [],
 }
 
 // Whether the reader has any approval at the site, whatever its dates.
