@@ -3,7 +3,7 @@ import cli
 import io
 import system
 import ./advice
-import ./coverage { Coverage }
+import ./coverage { Coverage, Totals }
 import ./plan { Plan }
 import ./report
 import ./roster { Scan }
@@ -66,12 +66,9 @@ fn run(command: Command) -> Outcome {
     :gaps(file, options) => print_reports(read_plan(file), options, :gaps)
     :map(file, options) => print_reports(read_plan(file), options, :map)
     :approvals(file, options, choosing) =>
-      print_approvals(read_plan(file), options, choosing.extend_only)
+      print_reports(read_plan(file), options, :approvals(choosing.extend_only))
   }
 }
-
-// Silence would look like full cover.
-fn nothing_chosen() -> Stop { bad_input("no scan in the plan matches those options") }
 
 spec fn Options.finds_gap(self, scans: [Scan], site: Site, group: Plan) -> Bool {
   any scan in scans {
@@ -90,9 +87,28 @@ spec fn is_reported(scan: Scan) -> Bool {
     or any report.map(found) returned text { found.scan == scan and print(text) returned _ }
 }
 
-type ScanReport = gaps | map
+spec fn is_advised(site: Site) -> Bool {
+  any report.approvals(_, shown, _) returned text {
+    identical(shown, site) and print(text) returned _
+  }
+}
 
-fn print_reports(group: Plan, options: Options, wanted: ScanReport) -> Outcome {
+// What has been printed so far.
+type Printed { has_block: Bool = false, outcome: Outcome = :in_time }
+
+// `as_written` has the block's totals before any approvals that it lists. The outcome goes by
+// those, even if its rows would close every gap.
+fn Printed.add_block(edit self, text: Str, as_written: Totals) {
+  if @has_block { print("\n") }
+  print(text)
+  @has_block = true
+  if as_written.uncovered > 0 { @outcome = :uncovered }
+}
+
+// The first two print a block for each scan, and the last one for each site.
+type Report = gaps | map | approvals(extend_only: Bool)
+
+fn print_reports(group: Plan, options: Options, wanted: Report) -> Outcome {
   // No gap in a chosen scan can hide behind the exit code, and none is made up.
   claim if succeeds {
     if any site in group.sites { options.finds_gap(site.scans, site, group) } {
@@ -106,7 +122,9 @@ fn print_reports(group: Plan, options: Options, wanted: ScanReport) -> Outcome {
   claim if succeeds {
     every site in group.sites {
       every scan in site.scans {
-        if options.selects(scan) { is_reported(scan) }
+        if options.selects(scan) {
+          if wanted is :approvals(_) { is_advised(site) } else { is_reported(scan) }
+        }
       }
     }
   }
@@ -115,62 +133,29 @@ fn print_reports(group: Plan, options: Options, wanted: ScanReport) -> Outcome {
   claim before report.gaps(found, site, _) { is_site_of(found, site, group) }
   claim before report.map(found, site, _) { is_site_of(found, site, group) }
 
-  var outcome = Outcome.in_time, has_printed = false
-  for site in group.sites {
-    for scan in site.scans {
-      if not options.selects(scan) { continue }
-      found = coverage.analyze(group.readers, scan, site.period)
-      if found.totals().uncovered > 0 { outcome = :uncovered }
-      if has_printed { print("\n") }
-      print(match wanted {
-        :gaps => report.gaps(found, site, group)
-        :map => report.map(found, site, group)
-      })
-
-      has_printed = true
-    }
-  }
-
-  if not has_printed { fail nothing_chosen() }
-  outcome
-}
-
-spec fn is_advised(site: Site) -> Bool {
-  any report.approvals(_, shown, _) returned text {
-    identical(shown, site) and print(text) returned _
-  }
-}
-
-// The outcome is that of the plan as written, even if the rows would close every gap.
-fn print_approvals(group: Plan, options: Options, extend_only: Bool) -> Outcome {
-  claim if succeeds {
-    if any site in group.sites { options.finds_gap(site.scans, site, group) } {
-      result is :uncovered
-    } else {
-      result is :in_time
-    }
-  }
-
-  // No site with a chosen scan is left out.
-  claim if succeeds {
-    every site in group.sites {
-      if any scan in site.scans { options.selects(scan) } { is_advised(site) }
-    }
-  }
-
-  var outcome = Outcome.in_time, has_printed = false
+  var printed = Printed {}
   for site in group.sites {
     scans = site.scans.filter(scan => options.selects(scan))
     if scans.is_empty() { continue }
-    found = advice.advise(group.readers, site, scans, extend_only)
-    if found.as_written.uncovered > 0 { outcome = :uncovered }
-    if has_printed { print("\n") }
-    print(report.approvals(found, site, group))
-    has_printed = true
+    match wanted {
+      :gaps => for scan in scans {
+        found = coverage.analyze(group.readers, scan, site.period)
+        printed.add_block(report.gaps(found, site, group), found.totals())
+      }
+      :map => for scan in scans {
+        found = coverage.analyze(group.readers, scan, site.period)
+        printed.add_block(report.map(found, site, group), found.totals())
+      }
+      :approvals(extend_only) => {
+        found = advice.advise(group.readers, site, scans, extend_only)
+        printed.add_block(report.approvals(found, site, group), found.as_written)
+      }
+    }
   }
 
-  if not has_printed { fail nothing_chosen() }
-  outcome
+  // Silence would look like full cover.
+  if not printed.has_block { fail bad_input("no scan in the plan matches those options") }
+  printed.outcome
 }
 
 // `reject_repeats` lets a flag be repeated, and a List of flags would say so in the help.
@@ -183,8 +168,6 @@ fn is_given_twice(flag: Str) -> Bool {
 fn main() -> u8 {
   claim if print_reports returned :in_time { result == 0 }
   claim if print_reports returned :uncovered { result == 1 }
-  claim if print_approvals returned :in_time { result == 0 }
-  claim if print_approvals returned :uncovered { result == 1 }
 
   // A bad plan or a lost report never passes for an answer.
   claim if run failed { result >= 2 }
