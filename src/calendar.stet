@@ -58,6 +58,12 @@ pub fn DateSet.ranges_with(self, dates: Dates) -> [Dates] {
       == (@ranges.has(range) and range.from <= dates.through and dates.from <= range.through)
   }
 
+  claim every date: Date {
+    if dates.from.day_number() <= date.day_number() <= dates.through.day_number() {
+      is_among(result, date) == is_among(@ranges, date)
+    }
+  }
+
   rest = @ranges[@ranges.partition_point(range => range.through < dates.from)..]
   rest[..rest.partition_point(range => range.from <= dates.through)]
 }

@@ -96,15 +96,6 @@ spec fn is_advised(site: Site) -> Bool {
 // What has been printed so far.
 type Printed { has_block: Bool = false, outcome: Outcome = :in_time }
 
-// `as_written` has the block's totals before any approvals that it lists. The outcome goes by
-// those, even if its rows would close every gap.
-fn Printed.add_block(edit self, text: Str, as_written: Totals) {
-  if @has_block { print("\n") }
-  print(text)
-  @has_block = true
-  if as_written.uncovered > 0 { @outcome = :uncovered }
-}
-
 // The first two print a block for each scan, and the last one for each site.
 type Report = gaps | map | approvals(extend_only: Bool)
 
@@ -136,26 +127,51 @@ fn print_reports(group: Plan, options: Options, wanted: Report) -> Outcome {
   var printed = Printed {}
   for site in group.sites {
     scans = site.scans.filter(scan => options.selects(scan))
-    if scans.is_empty() { continue }
-    match wanted {
-      :gaps => for scan in scans {
-        found = coverage.analyze(group.readers, scan, site.period)
-        printed.add_block(report.gaps(found, site, group), found.totals())
-      }
-      :map => for scan in scans {
-        found = coverage.analyze(group.readers, scan, site.period)
-        printed.add_block(report.map(found, site, group), found.totals())
-      }
-      :approvals(extend_only) => {
-        found = advice.advise(group.readers, site, scans, extend_only)
-        printed.add_block(report.approvals(found, site, group), found.as_written)
-      }
-    }
+    if not scans.is_empty() { printed.add_site(site, scans, group, wanted) }
   }
 
   // Silence would look like full cover.
   if not printed.has_block { fail bad_input("no scan in the plan matches those options") }
   printed.outcome
+}
+
+fn Printed.add_site(edit self, site: Site, scans: [Scan], group: Plan, wanted: Report) {
+  claim if succeeds {
+    if any scan in scans { coverage.has_gap(group.readers, scan, site.period) } {
+      @outcome is :uncovered
+    } else {
+      @outcome == old @outcome
+    }
+  }
+
+  claim if succeeds and wanted is :approvals(_) { is_advised(site) }
+  claim if succeeds and wanted is :gaps | :map {
+    every scan in scans { is_reported(scan) }
+  }
+
+  match wanted {
+    :gaps => for scan in scans {
+      found = coverage.analyze(group.readers, scan, site.period)
+      @add_block(report.gaps(found, site, group), found.totals())
+    }
+    :map => for scan in scans {
+      found = coverage.analyze(group.readers, scan, site.period)
+      @add_block(report.map(found, site, group), found.totals())
+    }
+    :approvals(extend_only) => {
+      found = advice.advise(group.readers, site, scans, extend_only)
+      @add_block(report.approvals(found, site, group), found.as_written)
+    }
+  }
+}
+
+// `as_written` has the block's totals before any approvals that it lists. The outcome goes by
+// those, even if its rows would close every gap.
+fn Printed.add_block(edit self, text: Str, as_written: Totals) {
+  if @has_block { print("\n") }
+  print(text)
+  @has_block = true
+  if as_written.uncovered > 0 { @outcome = :uncovered }
 }
 
 // `reject_repeats` lets a flag be repeated, and a List of flags would say so in the help.

@@ -15,7 +15,7 @@ import ./spans { Instant, Span }
 import ./spelling
 import ./verdicts { Cover, Role, Timing }
 
-part plan_file, plan_refusals, plan_meaning
+part plan_file, plan_refusals, plan_meaning, proofs/plan
 
 // Shifts are followed as far as `horizon`, which is past the target of every scan in the period.
 pub data Plan { sites: List<Site>, readers: List<Reader>, horizon: Instant }
@@ -135,15 +135,19 @@ fn PlanFile.reader(self, entry: ReaderEntry, sites: [Site], wanted: Span) -> Rea
   clock = clock_of(entry.name, entry.zone)
   approvals = entry.dated_approvals(sites)
   schedules = entry.schedules()
+  proof has_just_its_schedules(entry, schedules)
   @check_schedules(entry, schedules)
   duties = schedules.map(schedule => schedule.duty(clock, wanted))
-  Reader {
+  reader = Reader {
     name: entry.name,
     specialties: entry.specialties,
     approvals: approvals.valid,
     duties,
     empty_approvals: approvals.skipped_at,
   }
+
+  proof reads_as_written(entry, reader, schedules, sites, clock, wanted)
+  reader
 }
 
 // `skipped_at` has the site of each approval that holds at no time (see `Reader.empty_approvals`).
@@ -172,12 +176,13 @@ data Schedule { role: Role, entry: read DutyEntry, rota: Rota }
 
 fn Schedule.new(role: Role, entry: DutyEntry, leave: DateSet) -> Schedule {
   from entry
+  claim result.is_of(role, entry, leave.given)
 
   Schedule { role, entry, rota: Rota(entry.pattern.value, leave) }
 }
 
 fn ReaderEntry.schedules(self) -> List<Schedule> {
-  claim @has_just(result)
+  claim @lists(result)
 
   leave = DateSet(@leave)
   @shifts.map(shift => Schedule(:shift, shift, leave)) + @backup.map(backup => {
@@ -187,17 +192,7 @@ fn ReaderEntry.schedules(self) -> List<Schedule> {
 
 fn Schedule.duty(self, clock: Zone, wanted: Span) -> Duty {
   proved require identical(@rota.pattern, @entry.pattern.value)
-  claim every scan: Scan {
-    every arrival: Instant {
-      every start: Int {
-        if wanted.from <= arrival {
-          result.fits(scan, arrival, start)
-            == (@entry.fits(@role, @rota.leave, clock, scan, arrival, start)
-              and start + scan.timing.reading <= wanted.until)
-        }
-      }
-    }
-  }
+  claim @describes(result, clock, wanted)
 
   shifts = @rota.shifts(clock, wanted)
   Duty { role: @role, shifts, sites: @entry.sites, urgencies: @entry.urgencies }

@@ -84,23 +84,12 @@ spec fn ReaderEntry.has_pattern(self, pattern: Pattern) -> Bool {
     or any backup in @backup { identical(backup.duty.value.pattern.value, pattern) }
 }
 
-// Whether these have all of the reader's patterns and no others, each with the reader's leave.
-spec fn ReaderEntry.has_just(self, schedules: [Schedule]) -> Bool {
-  (every schedule in schedules { schedule.rota.leave == @leave }) and every pattern: Pattern {
-    @has_pattern(pattern) == any schedule in schedules { identical(schedule.rota.pattern, pattern) }
-  }
-}
-
 spec fn ReaderEntry.has_in_range(self, date: Date) -> Bool {
   any pattern: Pattern {
     @has_pattern(pattern)
       and not date.is_before(pattern.from)
       and not date.is_after(pattern.through)
   }
-}
-
-spec fn ReaderEntry.ranges_over(self, dates: DateSet) -> Bool {
-  every date: Date { calendar.is_among(dates.given, date) == @has_in_range(date) }
 }
 
 // Each `except` date lies in the range of one of the reader's patterns, which needn't be its own.
@@ -133,19 +122,23 @@ spec fn ReaderEntry.keeps_shifts_apart(self) -> Bool {
   }
 }
 
-// The rule for a reading, as the planner wrote it. It knows nothing of the period or the
-// look-ahead.
-spec fn ReaderEntry.may_read(self, sites: [Site], scan: Scan, arrival: Int, start: Int) -> Bool {
-  opaque
-  clock = tzdata.load(@zone) else return false
+spec fn ReaderEntry.is_on_duty(self, clock: Zone, scan: Scan, arrival: Int, start: Int) -> Bool {
   is_on_shift = any shift in @shifts { shift.fits(:shift, @leave, clock, scan, arrival, start) }
   is_on_call = any backup in @backup {
     role = Role.backup(backup.call_out_minutes * 60)
     backup.duty.value.fits(role, @leave, clock, scan, arrival, start)
   }
 
+  is_on_shift or is_on_call
+}
+
+// The rule for a reading, as the planner wrote it. It knows nothing of the period or the
+// look-ahead.
+spec fn ReaderEntry.may_read(self, sites: [Site], scan: Scan, arrival: Int, start: Int) -> Bool {
+  opaque
+  clock = tzdata.load(@zone) else return false
   @specialties.has(scan.specialty)
-    and (is_on_shift or is_on_call)
+    and @is_on_duty(clock, scan, arrival, start)
     and every instant in start..start + scan.timing.reading {
       is_approved(@approvals, scan.site, instant, sites)
     }

@@ -74,6 +74,8 @@ fn site_named(reader: Str, name: Str, sites: [Site]) -> read Site {
 
 fn PlanFile.check_schedules(self, entry: ReaderEntry, schedules: [Schedule]) {
   proved require entry.has_just(schedules)
+  claim if succeeds { entry.excepts_in_range() and entry.leave_in_range() }
+  claim if succeeds { entry.keeps_days_off() and entry.keeps_shifts_apart() }
 
   for schedule in schedules { @check_limits(entry.name, schedule.entry) }
   in_range = entry.dates_in_range(schedules)

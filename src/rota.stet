@@ -48,9 +48,7 @@ pub type Rota {
   pub readonly leave: ProofOnly<List<Dates>>,  // Claims go by the leave as it was written.
 }
   claim every date: Date {
-    if @pattern.from.day_number()
-        <= date.day_number()
-        <= @pattern.through.day_number() + @pattern.days_later() {
+    if @pattern.could_reach(date) {
       is_among(@time_off.ranges, date) == @pattern.excepts(@leave, date)
     }
   }
@@ -62,7 +60,20 @@ pub fn Rota.new(pattern: Pattern, leave: DateSet) -> Rota {
   // A plan may give every shift its own pattern, and those needn't each sort all the time off.
   extent = pattern.extent()
   excepted = pattern.except.filter(date => extent.from <= date <= extent.through)
-  time_off = DateSet(leave.ranges_with(extent) + excepted.map(date => calendar.one_day(date)))
+  days_off = excepted.map(date => calendar.one_day(date))
+  away = leave.ranges_with(extent)
+  prove every date: Date {
+    if pattern.could_reach(date) {
+      extent.from.day_number() <= date.day_number() <= extent.through.day_number()
+    }
+  }
+
+  prove every date: Date { is_among(days_off, date) == excepted.has(date) }
+  prove every date: Date {
+    if pattern.could_reach(date) { is_among(away, date) == is_among(leave.given, date) }
+  }
+
+  time_off = DateSet(away + days_off)
   Rota { pattern, time_off, leave: leave.given }
 }
 

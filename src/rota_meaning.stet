@@ -27,6 +27,11 @@ spec fn Pattern.days_later(self) -> Int {
   if @ends_days_later is some(given) { Int(given) } else if @end <= @start { 1 } else { 0 }
 }
 
+// Whether the date is from the start of the first possible shift to the end of the last.
+spec fn Pattern.could_reach(self, date: Date) -> Bool {
+  @from.day_number() <= date.day_number() <= @through.day_number() + @days_later()
+}
+
 // A pattern excepts its reader's leave, on top of its own dates.
 spec fn Pattern.excepts(self, leave: [Dates], date: Date) -> Bool {
   @except.has(date) or is_among(leave, date)

@@ -33,12 +33,6 @@ pub fn Rota.worked_day_off(self) -> WorkedDayOff? {
     }
 
     date = dates.from
-    prove every day_off: Date {
-      if @pattern.excepts(@leave, day_off) {
-        day_off.day_number() < untried or date.day_number() <= day_off.day_number()
-      }
-    }
-
     first = max(untried, date.day_number() - @pattern.nights() + 1)
     last = min(@pattern.through.day_number(), date.day_number() - 1)
     for day in first..last + 1 {
