@@ -81,25 +81,6 @@ proof fn duties_fit_as_written(
         }
       }
     }
-  } by {
-    prove every at in 0..entry.shifts.size {
-      duties[at].fits(scan, arrival, start)
-        == (entry.shifts[at].fits(:shift, entry.leave, clock, scan, arrival, start)
-          and start + scan.timing.reading <= wanted.until)
-    }
-
-    prove every at in 0..entry.backup.size {
-      backup = entry.backup[at]
-      duties[entry.shifts.size + at].fits(scan, arrival, start)
-        == (backup.duty.value.fits(
-          :backup(backup.call_out_minutes * 60),
-          entry.leave,
-          clock,
-          scan,
-          arrival,
-          start,
-        ) and start + scan.timing.reading <= wanted.until)
-    }
   }
 }
 
